@@ -1,0 +1,68 @@
+// Makes up a catalog of houses.
+import random { Rng }
+import ./house { Feature, House, Kind }
+import ./listing { Dollars, Listing, Odds, Outcome }
+
+pub const size = 40
+
+const first_words: List<Text> = [
+  "Gull", "Bramble", "Lantern", "Heron", "Pebble", "Willow", "Anchor", "Clover", "Juniper", "Otter",
+  "Saltwind", "Foxglove", "Kestrel", "Maple", "Tern", "Thistle", "Harbor", "Larch", "Puffin", "Ivy",
+  "Dune", "Orchard", "Plover", "Quince", "Rowan", "Samphire", "Teasel", "Vesper", "Wren", "Yarrow",
+  "Alder", "Beacon", "Curlew", "Damson", "Ember", "Fennel", "Gorse", "Hazel", "Kelp", "Linnet",
+  "Marram", "Nettle", "Oyster", "Poppy", "Raven", "Sorrel", "Tansy", "Whelk",
+]
+
+const second_words: List<Text> = [
+  "Cottage", "House", "Lodge", "Barn", "Cabin", "Villa", "Loft", "Mill", "End", "Rest", "Nook",
+]
+
+// The typical odds of each kind of house. `poor`, `fair` and `great` are percentages of what the
+// house would be worth with no surprises.
+data Shape { poor: Int, fair: Int, great: Int, poor_odds: Int, great_odds: Int }
+
+table shape(kind: Kind) -> Shape {
+  :managed   => Shape { poor: 95, fair: 110, great: 120, poor_odds: 20, great_odds: 25 }
+  :glossy    => Shape { poor: 45, fair: 110, great: 135, poor_odds: 25, great_odds: 35 }
+  :untried   => Shape { poor: 55, fair: 95, great: 150, poor_odds: 30, great_odds: 25 }
+  :divisive  => Shape { poor: 35, fair: 90, great: 145, poor_odds: 45, great_odds: 40 }
+  :quirky    => Shape { poor: 50, fair: 105, great: 170, poor_odds: 45, great_odds: 15 }
+  :renovated => Shape { poor: 25, fair: 115, great: 160, poor_odds: 50, great_odds: 25 }
+  :long_shot => Shape { poor: 30, fair: 75, great: 210, poor_odds: 60, great_odds: 15 }
+}
+
+pub fn generate(edit rng: Rng) -> List<Listing> {
+  var listings = List<Listing>()
+  for word in rng.sample(first_words, size).sorted() {
+    house = make_house(word, edit rng)
+    worth = rng.between(600, 800)
+    odds = make_odds(house.kind, worth, edit rng)
+    listings.push(Listing { house, fee: 5 * rng.between(3, 14), odds })
+  }
+
+  listings
+}
+
+fn make_house(first_word: Str, edit rng: Rng) -> House {
+  House {
+    name: "{first_word} {second_words[rng.below(second_words.size)]}",
+    sleeps: rng.between(2, 9),
+    features: Feature.all.filter(_ => rng.below(2) == 0),
+    kind: Kind.all[rng.below(Kind.all.size)],
+  }
+}
+
+// Values are in tens and odds in fives, so that a player can weigh them without a calculator.
+fn make_odds(kind: Kind, worth: Int, edit rng: Rng) -> Odds {
+  typical = shape(kind)
+  poor_odds = typical.poor_odds + 5 * rng.between(-1, 1)
+  great_odds = typical.great_odds + 5 * rng.between(-1, 1)
+  Odds {
+    poor: Outcome { value: share(worth, typical.poor), percent: poor_odds },
+    fair: Outcome { value: share(worth, typical.fair), percent: 100 - poor_odds - great_odds },
+    great: Outcome { value: share(worth, typical.great), percent: great_odds },
+  }
+}
+
+// Returns that percentage of an amount, rounded down to tens.
+fn share(amount: Int, percent: Int) -> Dollars { amount * percent / 1000 * 10 }

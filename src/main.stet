@@ -1,0 +1,49 @@
+// one-more-viewing [--seed N]
+//
+// Runs the game on the terminal until the player quits.
+import cli
+import io
+import screen_io { ScreenIo }
+import terminal
+import extra/term_ui as ui
+import ./game { Game }
+import ./view
+
+// Find each family a vacation rental, and know when to stop looking.
+data Options {
+  seed: u64?,  // play the same houses as another game with this number
+}
+
+Options is cli.Cli { seed as "--seed N" }
+
+// A fresh seed is below this, so that it's easy to pass on to a friend.
+const fresh_seeds = 1_000_000
+
+// How long the program has to finish after a signal such as SIGTERM.
+const time_to_stop = 5s
+
+// Takes over the terminal, runs the view until it ends, and then puts the terminal back.
+fn run_on_screen(edit state: Game) -> ui.Ending {
+  (ending, received) = terminal.full_screen(time_to_stop, screen => with ScreenIo = screen.io() {
+    ui.run(edit state, (edit draft, edit provider) => with ui.View = edit provider {
+      view.show(edit draft)
+    })
+  })
+
+  // If a signal stopped the program, it exits by that signal once main has returned.
+  if received is some(signal) { Signals.exit_with_signal(signal) }
+  ending
+}
+
+fn main() -> u8 {
+  options = cli.read<Options>("one-more-viewing") catch e { return cli.report(e) }
+  var state = Game.new(options.seed else u64(Random.below(fresh_seeds)))
+  ending = run_on_screen(edit state) catch e {
+    return io.report(1, "one-more-viewing: can't use the terminal: {e}")
+  }
+
+  match ending {
+    :quit => 0
+    :interrupted => 130  // as a shell reports Ctrl-C
+  }
+}
