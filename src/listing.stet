@@ -27,3 +27,36 @@ pub fn Odds.outcome(self, grade: Grade) -> Outcome {
     :great => @great
   }
 }
+
+// One of a hundred equally likely numbers.
+pub type Roll = Int where 0 <= it < 100
+
+pub fn Odds.grade_for(self, roll: Roll) -> Grade {
+  if roll < @poor.percent {
+    :poor
+  } else if roll < @poor.percent + @fair.percent {
+    :fair
+  } else {
+    :great
+  }
+}
+
+// **Honest odds.** Each grade gets as many of the hundred rolls as the listing says.
+pub proof fn odds_are_honest(odds: Odds, grade: Grade) {
+  claim range_list(0, 100).count(roll => odds.grade_for(roll) == grade)
+    == odds.outcome(grade).percent
+
+  count_of_first_rolls(odds, grade, 100)
+}
+
+proof fn count_of_first_rolls(odds: Odds, grade: Grade, rolls: Int) {
+  require 0 <= rolls <= 100
+
+  claim range_list(0, rolls).count(roll => odds.grade_for(roll) == grade) == match grade {
+    :poor => min(rolls, odds.poor.percent)
+    :fair => max(0, min(rolls - odds.poor.percent, odds.fair.percent))
+    :great => max(0, rolls - odds.poor.percent - odds.fair.percent)
+  }
+
+  if rolls > 0 { count_of_first_rolls(odds, grade, rolls - 1) }
+}
