@@ -1,11 +1,18 @@
 // The state of a game. This module knows nothing about the screen or the keys.
 import random
 import ./catalog
-import ./listing { Listing }
+import ./search { Search }
 
-pub type Game { pub readonly listings: List<Listing>, pub selected: Size = 0 }
+pub type Game {
+  pub search: Search,
+  // The highlighted house, by its position in the catalog.
+  pub selected: Size = 0,
+  // The highlighted row of the list of houses to book, if that's open.
+  pub booking_row: Size? = none,
+}
 
 pub fn Game.new(seed: u64) -> Game {
   var rng = random.new(seed)
-  Game { listings: catalog.generate(edit rng) }
+  listings = catalog.generate(edit rng)
+  Game { search: Search.new(listings, edit rng) }
 }

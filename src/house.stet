@@ -1,10 +1,10 @@
 // How a house is described to the player. What it's worth is in listing.stet.
 
 pub table Feature | letter: Char | title: Str {
-  dogs            | 'd'          | "dogs welcome"
-  level           | 'l'          | "level access"
-  pool            | 'p'          | "a pool"
-  sea             | 's'          | "a sea view"
+  dogs            | 'd'          | "dogs"
+  level           | 'l'          | "level"
+  pool            | 'p'          | "pool"
+  sea             | 's'          | "sea view"
   wifi            | 'w'          | "Wi-Fi"
 }
 

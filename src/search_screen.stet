@@ -1,14 +1,17 @@
 // The screen on which the player searches the catalog.
 import extra/term_ui as ui
+import extra/tui { Style }
 import ./game { Game }
 import ./house { Feature }
+import ./house_panel
+import ./knowledge { Knowledge }
 import ./listing { Grade, Listing }
-import ./look { grade_style, money }
+import ./look { grade_style, money, muted, strong }
 
 type Column = name | sleeps | features | fee | poor | fair | great
 
 table heading(column: Column) -> ui.TableColumn {
-  :name     => ui.TableColumn { title: "House" }
+  :name     => ui.TableColumn { title: "  House" }
   :sleeps   => ui.TableColumn { title: "Sleeps", width: :fixed(6), align: :right }
   :features => ui.TableColumn { title: "Has", width: :fixed(5) }
   :fee      => ui.TableColumn { title: "Fee", width: :fixed(4), align: :right }
@@ -18,36 +21,94 @@ table heading(column: Column) -> ui.TableColumn {
 }
 
 pub fn show(edit state: Game) {
+  house_table(edit state)
+  house_panel.show(state.search.known, state.selected)
+  ui.label(standing(state.search.known), style: strong)
+
+  if ui.is_pressed(:char('v'), help: "view") or ui.is_pressed(:enter) {
+    state.search.view(state.selected)
+  }
+
+  if not state.search.known.viewings.is_empty() and ui.is_pressed(:char('b'), help: "book") {
+    state.booking_row = 0
+  }
+
+  if state.booking_row is some(row) { booking_dialog(edit state, row) }
+}
+
+fn house_table(edit state: Game) {
+  known = state.search.known
   headings = Column.all.map(column => heading(column))
-  selected = ui.table_list("houses", headings, state.listings.size, state.selected, (row, at) => {
-    cell(state.listings[row], Column.all[at])
+  selected = ui.table_list("houses", headings, known.listings.size, state.selected, (row, at) => {
+    cell(known, row, Column.all[at])
   })
 
   state.selected = selected
 }
 
-fn cell(entry: Listing, column: Column) {
+fn cell(known: Knowledge, house: Size, column: Column) {
+  entry = known.listings[house]
+  found = known.viewing_of(house)?.grade
   match column {
-    :name => ui.label(entry.house.name)
+    :name => ui.label("{marker(known, house)} {entry.house.name}")
     :sleeps => ui.label("{entry.house.sleeps}", align: :right)
     :features => ui.label(feature_letters(entry.house.features))
-    :fee => ui.label(money(entry.fee), align: :right)
-    :poor => outcome_cell(entry, :poor)
-    :fair => outcome_cell(entry, :fair)
-    :great => outcome_cell(entry, :great)
+    :fee => ui.label(if found is none { money(entry.fee) } else { "paid" }, align: :right)
+    :poor => outcome_cell(entry, :poor, found)
+    :fair => outcome_cell(entry, :fair, found)
+    :great => outcome_cell(entry, :great, found)
   }
+}
+
+fn marker(known: Knowledge, house: Size) -> Char {
+  if known.best()?.house == house { '★' } else if known.has_viewed(house) { '✓' } else { ' ' }
 }
 
 fn feature_letters(features: [Feature]) -> Text {
   Feature.all.map(feature => "{if features.has(feature) { feature.letter } else { '·' }}").join("")
 }
 
-fn outcome_cell(entry: Listing, grade: Grade) {
+fn outcome_cell(entry: Listing, grade: Grade, found: Grade?) {
   outcome = entry.odds.outcome(grade)
   percent = "{outcome.percent}%"
-  ui.label(
-    "{money(outcome.value)} {percent.pad_start(3)}",
-    style: grade_style(grade),
-    align: :right,
-  )
+  (text, style) = if found is none {
+    ("{money(outcome.value)} {percent.pad_start(3)}", grade_style(grade))
+  } else if found == grade {
+    ("{money(outcome.value)}   ✓", Style { ..grade_style(grade), bold: true })
+  } else {
+    ("-", muted)
+  }
+
+  ui.label(text, style: style, align: :right)
+}
+
+fn standing(known: Knowledge) -> Text {
+  best = known.best() else return "Nothing viewed yet. You have to view a house before you book it."
+  value = known.value_of(best)
+  name = known.listings[best.house].house.name
+  "★ {name} {money(value)} - fees {money(known.fees())} = {money(value - known.fees())} if you stop now"
+}
+
+// Lists the houses that were viewed, with the best first.
+fn booking_dialog(edit state: Game, row: Size) {
+  known = copy state.search.known
+  choices = known.viewings.sorted_by(viewing => -known.value_of(viewing))
+  ui.dialog("book", "Book which house?", width: :fixed(56), gap: 1, () => {
+    chosen = ui.list("choices", choices.size, row, height: :at_most(10), at => {
+      name = known.listings[choices[at].house].house.name
+      value = known.value_of(choices[at])
+      score = money(value - known.fees())
+      ui.label("{name.pad_end(20)} worth {money(value).pad_start(6)}   scores {score.pad_start(7)}")
+    })
+
+    state.booking_row = chosen
+
+    if ui.is_pressed(:enter, help: "book it") {
+      state.search.book(choices[chosen].house)
+      state.booking_row = none
+    }
+
+    if ui.is_pressed(:escape, help: "one more viewing") { state.booking_row = none }
+    ui.key_help()
+  })
 }

@@ -1,12 +1,18 @@
 // Chooses the screen to show, and handles the keys that work on all of them.
 import extra/term_ui as ui
 import ./game { Game }
+import ./look { money }
 import ./search_screen
 
 // This runs again after every key, so the state may change only inside a handler, such as
 // `if ui.is_pressed(…)`.
 pub fn show(edit state: Game) {
-  search_screen.show(edit state)
+  if state.search.score() is some(score) {
+    ui.label("Booked. You scored {money(score)}.")
+  } else {
+    search_screen.show(edit state)
+  }
+
   if ui.is_pressed(:char('q'), help: "quit") { ui.quit() }
   ui.key_help()
 }

@@ -3,6 +3,7 @@ import extra/tui { Frame }
 import ./listing { Odds }
 
 const down = "\x1b[B"
+const escape = "\x1b"
 
 type Player { state: Game, session: ui.Session }
 
@@ -25,11 +26,50 @@ fn Player.selected_row(edit self) -> Text { ui.highlighted_text(@frame()) }
 test "each row shows a house's fee and all of its odds" {
   var player = Player.new(1)
   _ = player.press(down)
-  entry = player.state.listings[1]
+  entry = player.state.search.known.listings[1]
   row = player.selected_row().replace(",", "").words().list().join(" ")
   Odds { poor, fair, great } = entry.odds
   expect row.starts_with(entry.house.name)
   expect row.ends_with(
     "${entry.fee} ${poor.value} {poor.percent}% ${fair.value} {fair.percent}% ${great.value} {great.percent}%"
   )
+}
+
+// Returns the value that the player's nth viewing found, counting from 0.
+fn Player.found(self, nth: Size) -> Int {
+  @state.search.known.value_of(@state.search.known.viewings[nth])
+}
+
+fn Player.fee(self, house: Size) -> Int { @state.search.known.listings[house].fee }
+
+test "a viewing shows what was found, and is charged once" {
+  var player = Player.new(1)
+  expect not player.press("").contains("you found")
+  screen = player.press("vv\r")
+  expect screen.contains("you found")
+  expect screen.contains(
+    "{money(player.found(0))} - fees {money(player.fee(0))} = {money(player.found(0) - player.fee(0))}"
+  )
+}
+
+test "there's nothing to book before a viewing" {
+  var player = Player.new(1)
+  expect not player.press("b").contains("Book which")
+}
+
+test "booking offers the best house first, but any that was viewed will do" {
+  var player = Player.new(1)
+  choice = each(0, 1)
+  _ = player.press("v{down}vb{down.repeat(choice)}\r")
+  values = [player.found(0), player.found(1)].sorted().reversed()
+  expect values[0] != values[1]
+  expect player.state.search.score() == values[choice] - player.fee(0) - player.fee(1)
+}
+
+test "Esc goes back for one more viewing" {
+  var player = Player.new(1)
+  expect player.press("vb").contains("Book which")
+  _ = player.press(escape)
+  _ = player.press("{down}v")
+  expect player.state.search.known.viewings.size == 2 and player.state.search.booked is none
 }
