@@ -1,9 +1,13 @@
-// Makes up a catalog of houses.
+// Makes up a catalog of houses, with the odds that each has for one family.
 import random { Rng }
+import ./family { Family }
 import ./house { Feature, House, Kind }
 import ./listing { Dollars, Listing, Odds, Outcome }
 
-pub const size = 40
+const size = 40
+
+// At least this many houses meet all of the family's needs.
+const suitable_houses = 6
 
 const first_words: List<Text> = [
   "Gull", "Bramble", "Lantern", "Heron", "Pebble", "Willow", "Anchor", "Clover", "Juniper", "Otter",
@@ -31,16 +35,20 @@ table shape(kind: Kind) -> Shape {
   :long_shot => Shape { poor: 30, fair: 75, great: 210, poor_odds: 60, great_odds: 15 }
 }
 
-pub fn generate(edit rng: Rng) -> List<Listing> {
+pub fn generate(guests: Family, edit rng: Rng) -> List<Listing> {
   var listings = List<Listing>()
-  for word in rng.sample(first_words, size).sorted() {
-    house = make_house(word, edit rng)
-    worth = rng.between(600, 800)
+  for at, word in rng.sample(first_words, size) {
+    var house = make_house(word, edit rng)
+    while at < suitable_houses and guests.missed_needs(house) > 0 {
+      house = make_house(word, edit rng)
+    }
+
+    worth = guests.worth_of(house, rng.between(600, 800))
     odds = make_odds(house.kind, worth, edit rng)
     listings.push(Listing { house, fee: 5 * rng.between(3, 14), odds })
   }
 
-  listings
+  listings.sorted_by(entry => entry.house.name[..])
 }
 
 fn make_house(first_word: Str, edit rng: Rng) -> House {

@@ -1,9 +1,11 @@
 // The state of a game. This module knows nothing about the screen or the keys.
 import random
 import ./catalog
+import ./family { Family }
 import ./search { Search }
 
 pub type Game {
+  pub readonly guests: Family,
   pub search: Search,
   // The highlighted house, by its position in the catalog.
   pub selected: Size = 0,
@@ -13,6 +15,7 @@ pub type Game {
 
 pub fn Game.new(seed: u64) -> Game {
   var rng = random.new(seed)
-  listings = catalog.generate(edit rng)
-  Game { search: Search.new(listings, edit rng) }
+  guests = family.cast[rng.below(family.cast.size)]
+  listings = catalog.generate(guests, edit rng)
+  Game { guests, search: Search.new(listings, edit rng) }
 }

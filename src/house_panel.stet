@@ -1,20 +1,25 @@
 // The full listing of one house, and what its viewing found.
 import extra/term_ui as ui
 import extra/tui { Run, Style }
+import ./family { Family }
 import ./findings { finding }
 import ./house { House }
 import ./knowledge { Knowledge }
 import ./listing { Grade, Listing }
-import ./look { grade_style, money, muted, plain }
+import ./look { bad, good, grade_style, money, muted, plain }
 
 const percent_per_block = 5
 const bar_width = 14
 
-pub fn show(known: Knowledge, house: Size) {
+pub fn show(guests: Family, known: Knowledge, house: Size) {
   entry = known.listings[house]
   found = known.viewing_of(house)?.grade
   ui.panel(title(entry.house), padding: (1, 0), border_style: muted, () => {
-    ui.label(entry.house.kind.blurb, style: Style { italic: true })
+    ui.row(() => {
+      ui.label(entry.house.kind.blurb, style: Style { italic: true }, width: :fill)
+      look.line([suitability(guests, entry.house)])
+    })
+
     for grade in reverse Grade.all { outcome_line(entry, grade, found) }
   })
 }
@@ -26,6 +31,18 @@ fn title(described: House) -> Text {
   }
 
   parts.join(" · ")
+}
+
+fn suitability(guests: Family, described: House) -> Run {
+  missed = guests.missed_needs(described)
+  wishes = guests.met_wishes(described)
+  if missed > 0 {
+    Run { text: "Misses {missed.with_noun("need", "needs")}", style: bad }
+  } else if wishes > 0 {
+    Run { text: "Fits, with {wishes.with_noun("wish", "wishes")}", style: good }
+  } else {
+    Run { text: "Fits", style: good }
+  }
 }
 
 fn outcome_line(entry: Listing, grade: Grade, found: Grade?) {

@@ -6,11 +6,14 @@ import ./listing { Grade }
 pub const plain = Style {}
 pub const strong = Style { bold: true }
 pub const muted = Style { dim: true }
+pub const accent = Style { color: :cyan, bold: true }
+pub const good = Style { color: :green }
+pub const bad = Style { color: :red }
 
 pub table grade_style(grade: Grade) -> Style {
-  :poor  => Style { color: :red }
+  :poor  => bad
   :fair  => Style { color: :yellow }
-  :great => Style { color: :green }
+  :great => good
 }
 
 // Shows one row of text in several styles.

@@ -1,12 +1,13 @@
 // The screen on which the player searches the catalog.
 import extra/term_ui as ui
-import extra/tui { Style }
+import extra/tui { Run, Style }
+import ./family { Family }
 import ./game { Game }
 import ./house { Feature }
 import ./house_panel
 import ./knowledge { Knowledge }
 import ./listing { Grade, Listing }
-import ./look { grade_style, money, muted, strong }
+import ./look { accent, grade_style, money, muted, strong }
 
 type Column = name | sleeps | features | fee | poor | fair | great
 
@@ -21,8 +22,9 @@ table heading(column: Column) -> ui.TableColumn {
 }
 
 pub fn show(edit state: Game) {
+  introduce(state.guests)
   house_table(edit state)
-  house_panel.show(state.search.known, state.selected)
+  house_panel.show(state.guests, state.search.known, state.selected)
   ui.label(standing(state.search.known), style: strong)
 
   if ui.is_pressed(:char('v'), help: "view") or ui.is_pressed(:enter) {
@@ -34,6 +36,22 @@ pub fn show(edit state: Game) {
   }
 
   if state.booking_row is some(row) { booking_dialog(edit state, row) }
+}
+
+fn introduce(guests: Family) {
+  look.line([
+    Run { text: "The {guests.name}  ", style: accent },
+    Run { text: "“{guests.request}”", style: Style { italic: true } },
+  ])
+
+  var needs: List<Text> = ["room for {guests.party}"]
+  for need in guests.needs { needs.push(need.title) }
+  look.line([
+    Run { text: "Need ", style: muted },
+    Run { text: needs.join(", ") },
+    Run { text: "   Wish for ", style: muted },
+    Run { text: guests.wishes.map(wish => wish.title).join(", ") },
+  ])
 }
 
 fn house_table(edit state: Game) {

@@ -73,3 +73,15 @@ test "Esc goes back for one more viewing" {
   _ = player.press("{down}v")
   expect player.state.search.known.viewings.size == 2 and player.state.search.booked is none
 }
+
+test "the screen says what the family needs, and whether the highlighted house has it" {
+  var player = Player.new(1)
+  guests = copy player.state.guests
+  expect player.press("").contains("The {guests.name}")
+  for entry in copy player.state.search.known.listings {
+    screen = player.press("")
+    expect screen.contains("Need room for {guests.party}")
+    expect screen.contains("Misses") == (guests.missed_needs(entry.house) > 0)
+    _ = player.press(down)
+  }
+}
