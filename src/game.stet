@@ -3,12 +3,14 @@ import random
 import ./catalog
 import ./family { Family }
 import ./search { Search }
+import ./shortlist { Shortlist }
 
 pub type Game {
   pub readonly guests: Family,
   pub search: Search,
-  // The highlighted house, by its position in the catalog.
-  pub selected: Size = 0,
+  pub shortlist: Shortlist = Shortlist.new(),
+  // The highlighted house, by its position in the catalog, or none for the top of the shortlist.
+  pub selected: Size? = none,
   // The highlighted row of the list of houses to book, if that's open.
   pub booking_row: Size? = none,
 }

@@ -28,6 +28,11 @@ pub fn Odds.outcome(self, grade: Grade) -> Outcome {
   }
 }
 
+// Dollars times a percentage is cents, so this is exact.
+pub fn Odds.average_cents(self) -> Int {
+  @poor.value * @poor.percent + @fair.value * @fair.percent + @great.value * @great.percent
+}
+
 // One of a hundred equally likely numbers.
 pub type Roll = Int where 0 <= it < 100
 

@@ -2,6 +2,7 @@
 import extra/term_ui as ui
 import extra/tui { Run, Style }
 import ./family { Family }
+import ./filter_bar
 import ./game { Game }
 import ./house { Feature }
 import ./house_panel
@@ -9,28 +10,36 @@ import ./knowledge { Knowledge }
 import ./listing { Grade, Listing }
 import ./look { accent, grade_style, money, muted, strong }
 
-type Column = name | sleeps | features | fee | poor | fair | great
+type Column = house | sleeps | features | fee | poor | fair | great
 
-table heading(column: Column) -> ui.TableColumn {
-  :name     => ui.TableColumn { title: "  House" }
-  :sleeps   => ui.TableColumn { title: "Sleeps", width: :fixed(6), align: :right }
-  :features => ui.TableColumn { title: "Has", width: :fixed(5) }
-  :fee      => ui.TableColumn { title: "Fee", width: :fixed(4), align: :right }
-  :poor     => ui.TableColumn { title: "Poor", width: :fixed(10), align: :right }
-  :fair     => ui.TableColumn { title: "Fair", width: :fixed(11), align: :right }
-  :great    => ui.TableColumn { title: "Great", width: :fixed(11), align: :right }
+fn heading(column: Column, house_count: Str) -> ui.TableColumn {
+  match column {
+    :house => ui.TableColumn { title: house_count }
+    :sleeps => ui.TableColumn { title: "Sleeps", width: :fixed(6), align: :right }
+    :features => ui.TableColumn { title: "Has", width: :fixed(5) }
+    :fee => ui.TableColumn { title: "Fee", width: :fixed(4), align: :right }
+    :poor => ui.TableColumn { title: "Poor", width: :fixed(10), align: :right }
+    :fair => ui.TableColumn { title: "Fair", width: :fixed(11), align: :right }
+    :great => ui.TableColumn { title: "Great", width: :fixed(11), align: :right }
+  }
 }
 
 pub fn show(edit state: Game) {
   introduce(state.guests)
-  house_table(edit state)
-  house_panel.show(state.guests, state.search.known, state.selected)
-  ui.label(standing(state.search.known), style: strong)
-
-  if ui.is_pressed(:char('v'), help: "view") or ui.is_pressed(:enter) {
-    state.search.view(state.selected)
+  if filter_bar.show(edit state.shortlist, state.guests) { state.selected = none }
+  shown = state.shortlist.houses(state.guests, state.search.known)
+  if shown.is_empty() {
+    ui.separator()
+    ui.label("No house passes all of those filters.", align: :center)
+    ui.spacer()
+  } else {
+    house = house_table(state.search.known, shown, state.selected)
+    state.selected = house
+    house_panel.show(state.guests, state.search.known, house)
+    if ui.is_pressed(:char('v'), help: "view") or ui.is_pressed(:enter) { state.search.view(house) }
   }
 
+  ui.label(standing(state.search.known), style: strong)
   if not state.search.known.viewings.is_empty() and ui.is_pressed(:char('b'), help: "book") {
     state.booking_row = 0
   }
@@ -54,21 +63,23 @@ fn introduce(guests: Family) {
   ])
 }
 
-fn house_table(edit state: Game) {
-  known = state.search.known
-  headings = Column.all.map(column => heading(column))
-  selected = ui.table_list("houses", headings, known.listings.size, state.selected, (row, at) => {
-    cell(known, row, Column.all[at])
+// Returns the house that's highlighted.
+fn house_table(known: Knowledge, shown: [Size], selected: Size?) -> Size {
+  house_count = "  {shown.size} of {known.listings.size} houses"
+  headings = Column.all.map(column => heading(column, house_count))
+  row = shown.find_where(house => house == selected) else 0
+  moved_to = ui.table_list("houses", headings, shown.size, row, (at, column) => {
+    cell(known, shown[at], Column.all[column])
   })
 
-  state.selected = selected
+  shown[moved_to]
 }
 
 fn cell(known: Knowledge, house: Size, column: Column) {
   entry = known.listings[house]
   found = known.viewing_of(house)?.grade
   match column {
-    :name => ui.label("{marker(known, house)} {entry.house.name}")
+    :house => ui.label("{marker(known, house)} {entry.house.name}")
     :sleeps => ui.label("{entry.house.sleeps}", align: :right)
     :features => ui.label(feature_letters(entry.house.features))
     :fee => ui.label(if found is none { money(entry.fee) } else { "paid" }, align: :right)

@@ -1,5 +1,6 @@
 // These tests play the game by its keys, with no terminal.
 import extra/tui { Frame }
+import ./house { Feature }
 import ./listing { Odds }
 
 const down = "\x1b[B"
@@ -84,4 +85,43 @@ test "the screen says what the family needs, and whether the highlighted house h
     expect screen.contains("Misses") == (guests.missed_needs(entry.house) > 0)
     _ = player.press(down)
   }
+}
+
+test "filters and orders are free" (choices: List<u8>) {
+  var player = Player.new(1)
+  _ = player.press("v")
+  before = copy player.state.search.known
+  keys = "rdlpswufco".char_list()
+  for choice in choices.first_items(30) { _ = player.press("{keys[choice % keys.size]}") }
+  expect player.state.search.known == before
+}
+
+test "a filter's key narrows the list, and v views the house that's then at the top" {
+  var player = Player.new(1)
+  listings = copy player.state.search.known.listings
+  (key, feature) = each(('d', Feature.dogs), ('l', :level), ('p', :pool), ('s', :sea), ('w', :wifi))
+  screen = player.press("{down}{down}{key}v")
+  expect screen.contains("● {feature.name}")
+  expect screen.contains("{listings.count(entry => entry.house.features.has(feature))} of 40")
+  expect player.state.search.known.viewings[0].house
+    == listings.find_where(entry => entry.house.features.has(feature))
+}
+
+test "there's nothing to view when the filters leave no house" {
+  var seed: u64 = 1
+  while Game.new(seed).search.known.listings.any(entry => entry.house.features.size == 5) {
+    seed += 1
+  }
+
+  var player = Player.new(seed)
+  expect player.press("rdlpswv").contains("No house passes")
+  expect player.state.search.known.viewings.is_empty()
+  expect player.press("c").contains("40 of 40")
+}
+
+test "the highlight stays on a house when its viewing shortens the list" {
+  var player = Player.new(1)
+  row = each(0..10)
+  _ = player.press("u{down.repeat(row)}v")
+  expect player.selected_row().starts_with("★")
 }
