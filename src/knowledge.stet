@@ -30,11 +30,25 @@ pub fn Knowledge.learn(edit self, viewing: Viewing) {
   @viewings.push(viewing)
 }
 
+// Returns what was known after the first `count` viewings.
+pub fn Knowledge.after(self, count: Size) -> Knowledge {
+  require count <= @viewings.size
+
+  Knowledge { listings: @listings, viewings: @viewings[..count] }
+}
+
 pub fn Knowledge.value_of(self, viewing: Viewing) -> Dollars {
   @listings[viewing.house].odds.outcome(viewing.grade).value
 }
 
 // Returns the viewing that found the most value, and the earlier one in a tie.
-pub fn Knowledge.best(self) -> Viewing? { @viewings.min_by(viewing => -@value_of(viewing)) }
+pub fn Knowledge.best(self) -> Viewing? {
+  claim (result is none) == @viewings.is_empty()
+  claim if result is some(top) {
+    @viewings.has(top) and every viewing in @viewings { @value_of(viewing) <= @value_of(top) }
+  }
+
+  @viewings.min_by(viewing => -@value_of(viewing))
+}
 
 pub fn Knowledge.fees(self) -> Int { @viewings.sum(viewing => @listings[viewing.house].fee) }

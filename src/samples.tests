@@ -1,4 +1,5 @@
 // Listings for tests.
+import random
 import ./house { House }
 import ./listing { Dollars, Listing, Odds, Outcome, Percent }
 
@@ -25,4 +26,20 @@ pub fn offer(
 // A house that's worth the same however it turns out.
 pub fn certain(fee: Dollars, value: Dollars) -> Listing {
   offer(fee, (value, 30), (value, 40), (value, 30))
+}
+
+// One to five houses, with round numbers so that ties are common.
+pub fn small_catalog(seed: u64) -> List<Listing> {
+  var rng = random.new(seed), listings = List<Listing>()
+  for _ in 0..rng.between(1, 5) {
+    values = List.filled_by(3, _ => 100 * rng.between(0, 12)).sorted()
+    poor = 10 * rng.between(1, 5)
+    great = 10 * rng.between(1, 4)
+    fee = 10 * rng.between(0, 12)
+    listings.push(
+      offer(fee, (values[0], poor), (values[1], 100 - poor - great), (values[2], great))
+    )
+  }
+
+  listings
 }

@@ -24,6 +24,17 @@ pub fn Search.new(take listings: List<Listing>, edit rng: Rng) -> Search {
   Search { truth, known: Knowledge.new(listings) }
 }
 
+// Returns a new search of the very same houses, in which nothing has been seen.
+pub fn Search.restarted(self) -> Search {
+  claim result.has_same_houses(self) and result.known.viewings.is_empty() and result.booked is none
+
+  Search { truth: @truth, known: Knowledge.new(@known.listings) }
+}
+
+pub spec fn Search.has_same_houses(self, other: Search) -> Bool {
+  @truth == other.truth and @known.listings == other.known.listings
+}
+
 // Pays to see a house. It does nothing if the house was seen already or the search is over.
 pub fn Search.view(edit self, house: Size) {
   require house < @known.listings.size
