@@ -1,0 +1,97 @@
+// Separates judgment from luck in a finished search.
+//
+// Par is what the best play scores on average, before anything is seen. Each move is judged on what
+// was known when it was made, by how much it lowered the score that the best play could still
+// expect. Whatever else moved the score away from par was luck.
+import ./expert { Move }
+import ./knowledge { Knowledge, Viewing }
+import ./listing { Grade }
+import ./search { Search }
+
+// `loss` is in whole dollars, and is 0 for any move that's as good as the expert's would have been.
+pub data Step { move: Move, loss: Size }
+
+pub data Ledger { par: Int = 0, loss: Size = 0, score: Int = 0 }
+
+pub fn Ledger.luck(self) -> Int { @score - (@par - @loss) }
+
+// There's a step for each viewing, and then one for the booking.
+pub data Review { known: Knowledge, steps: List<Step>, ledger: Ledger }
+
+// Returns none until a house is booked.
+pub fn Review.of(search: Search) -> Review? {
+  known = search.known
+  score = try search.score()
+  booked = try search.booked
+  var steps = List<Step>()
+  for at, viewing in known.viewings { steps.push(judge(known.after(at), :view(viewing.house))) }
+  steps.push(judge(known, :book(booked.house)))
+
+  par = whole_dollars(outlook(known.after(0)))
+  Review { known, steps, ledger: Ledger { par, loss: steps.sum(step => step.loss), score } }
+}
+
+// This is given only what was known before the move, so how the move turned out can't affect it.
+fn judge(known: Knowledge, move: Move) -> Step {
+  expected = match move {
+    :view(house) => outlook_of_viewing(known, house)
+    :book(house) => F64(known.value_of(known.viewing_of(house) else panic("it was booked unseen")))
+  }
+
+  Step { move, loss: whole_dollars(outlook(known) - expected) }
+}
+
+fn outlook_of_viewing(known: Knowledge, house: Size) -> F64 {
+  entry = known.listings[house]
+  var expected = -F64(entry.fee)
+  for grade in Grade.all {
+    var next = copy known
+    next.learn(Viewing { house, grade })
+    expected += F64(entry.odds.outcome(grade).percent) / 100.0 * outlook(next)
+  }
+
+  expected
+}
+
+// One way that a house could turn out.
+data Chance { house: Size, value: F64, percent: Int }
+
+// Returns what the best play can expect from here: the value booked, less the fees still to be
+// paid. That equals the average of the highest value among the houses, if each unseen house's
+// values are capped at its cutoff and no fees are charged (Kleinberg, Waggoner and Weyl, 2016).
+fn outlook(known: Knowledge) -> F64 {
+  var chances = List<Chance>()
+  for house, entry in known.listings {
+    if known.viewing_of(house) is some(viewing) {
+      chances.push(Chance { house, value: F64(known.value_of(viewing)), percent: 100 })
+    } else {
+      cap = expert.cutoff(entry)
+      for grade in Grade.all {
+        outcome = entry.odds.outcome(grade)
+        chances.push(Chance {
+          house,
+          value: min(F64(outcome.value), cap),
+          percent: outcome.percent,
+        })
+      }
+    }
+  }
+
+  average_highest(chances, known.listings.size)
+}
+
+// Goes down through the values. One is the highest if its house turns out that way, and no other
+// house has turned out in a way that came earlier.
+fn average_highest(chances: [Chance], houses: Size) -> F64 {
+  var percent_left = List.filled(houses, 100), none_higher = 1.0, average = 0.0
+  for chance in chances.sorted_by(each => -each.value) {
+    is_highest = none_higher * F64(chance.percent) / F64(percent_left[chance.house])
+    average += is_highest * chance.value
+    none_higher -= is_highest
+    percent_left[chance.house] -= chance.percent
+  }
+
+  average
+}
+
+fn whole_dollars(amount: F64) -> Int { amount.round().to_int() else panic("an outlook is finite") }

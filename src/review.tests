@@ -1,0 +1,91 @@
+import random
+import ./listing { Listing }
+import ./model
+import ./samples { certain, offer, small_catalog }
+
+const long_shot = offer(40, (100, 60), (400, 20), (1500, 20))
+
+fn review_of(listings: [Listing], viewed: [Size], booked: Size, seed: u64 = 1) -> Review {
+  var rng = random.new(seed)
+  var search = Search.new(listings, edit rng)
+  for house in viewed { search.view(house) }
+  search.book(booked)
+  Review.of(search) else panic("it wasn't booked")
+}
+
+fn losses(review: Review) -> List<Int> { review.steps.map(step => Int(step.loss)) }
+
+test "stopping too soon loses what the next viewing was expected to make" {
+  // 20% of $800, less the $40 fee.
+  review = review_of([certain(0, 700), long_shot], [0], 0)
+  expect losses(review) == [0, 120]
+  expect review.ledger == Ledger { par: 820, loss: 120, score: 700 } and review.ledger.luck() == 0
+}
+
+test "one viewing too many is a mistake even when it strikes gold" {
+  var lucks = Set<Int>()
+  for seed in 0..40 {
+    // 20% of $100 isn't worth $40.
+    review = review_of([certain(0, 1400), long_shot], [0, 1], 1, u64(seed))
+    expect losses(review)[..2] == [0, 20]
+    lucks.add(review.ledger.luck())
+  }
+
+  expect lucks == Set.of([80, -20])
+}
+
+test "booking a worse house loses the difference" {
+  expect losses(review_of([certain(0, 700), certain(0, 450)], [0, 1], 1)) == [0, 0, 250]
+}
+
+test "either of two equally good moves is sound" {
+  first = each(0, 1)
+  expect review_of([long_shot, long_shot], [first], first).steps[0].loss == 0
+}
+
+test "the expert makes no mistakes" (seed: u64) {
+  var rng = random.new(seed)
+  review = Review.of(expert.play(Search.new(small_catalog(seed), edit rng))) else panic("unbooked")
+  expect review.ledger.loss == 0
+}
+
+fn is_rounded(dollars: Int, exact: F64) -> Bool { (F64(dollars) - exact).abs() <= 0.500001 }
+
+// Plays at random, and checks every figure of the review against the model.
+fn expect_model_agrees(listings: [Listing], seed: u64) {
+  var rng = random.stream(seed, 1)
+  viewed = rng.sample(List.filled_by(listings.size, at => Size(at)), rng.between(1, listings.size))
+  booked = viewed[rng.below(viewed.size)]
+  review = review_of(listings, viewed, booked, seed)
+  expect is_rounded(review.ledger.par, model.best_play(listings, none))
+
+  var unseen = List.filled_by(listings.size, at => Size(at)), best: Int? = none, surprises = 0.0
+  for turn, house in viewed {
+    at = unseen.find(house) else panic("it was viewed twice")
+    before = unseen.map(other => listings[other])
+    expected = model.after_viewing(before, at, best)
+    expect is_rounded(review.steps[turn].loss, model.best_play(before, best) - expected)
+
+    _ = unseen.remove(at)
+    found = review.known.value_of(review.known.viewings[turn])
+    best = max(best else found, found)
+    surprises += model.best_play(unseen.map(other => listings[other]), best)
+      - F64(listings[house].fee)
+      - expected
+  }
+
+  kept = review.known.value_of(review.known.viewing_of(booked) else panic("unseen"))
+  left = model.best_play(unseen.map(other => listings[other]), best)
+  expect is_rounded(review.steps[viewed.size].loss, left - F64(kept))
+
+  // Luck takes up the rounding of par and of each step.
+  expect (F64(review.ledger.luck()) - surprises).abs() <= 0.500001 * F64(review.steps.size + 1)
+}
+
+test "par, each loss and the luck match a player who tries everything" (seed: u64) {
+  expect_model_agrees(small_catalog(seed), seed)
+}
+
+test "they match with extreme listings too" (first: Listing, others: List<Listing>, seed: u64) {
+  expect_model_agrees([first] + others.first_items(3), seed)
+}
