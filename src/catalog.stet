@@ -22,17 +22,18 @@ const second_words: List<Text> = [
 ]
 
 // The typical odds of each kind of house. `poor`, `fair` and `great` are percentages of what the
-// house would be worth with no surprises.
+// house would be worth with no surprises. Great is rare and Fair is tempting on purpose: otherwise
+// looking until a house is great is nearly the best play, and there's nothing to decide.
 data Shape { poor: Int, fair: Int, great: Int, poor_odds: Int, great_odds: Int }
 
 table shape(kind: Kind) -> Shape {
-  :managed   => Shape { poor: 95, fair: 110, great: 120, poor_odds: 20, great_odds: 25 }
-  :glossy    => Shape { poor: 45, fair: 110, great: 135, poor_odds: 25, great_odds: 35 }
-  :untried   => Shape { poor: 55, fair: 95, great: 150, poor_odds: 30, great_odds: 25 }
-  :divisive  => Shape { poor: 35, fair: 90, great: 145, poor_odds: 45, great_odds: 40 }
-  :quirky    => Shape { poor: 50, fair: 105, great: 170, poor_odds: 45, great_odds: 15 }
-  :renovated => Shape { poor: 25, fair: 115, great: 160, poor_odds: 50, great_odds: 25 }
-  :long_shot => Shape { poor: 30, fair: 75, great: 210, poor_odds: 60, great_odds: 15 }
+  :managed   => Shape { poor: 90, fair: 105, great: 120, poor_odds: 25, great_odds: 15 }
+  :glossy    => Shape { poor: 45, fair: 115, great: 135, poor_odds: 35, great_odds: 15 }
+  :untried   => Shape { poor: 55, fair: 105, great: 150, poor_odds: 35, great_odds: 15 }
+  :divisive  => Shape { poor: 35, fair: 95, great: 135, poor_odds: 55, great_odds: 25 }
+  :quirky    => Shape { poor: 50, fair: 110, great: 165, poor_odds: 50, great_odds: 10 }
+  :renovated => Shape { poor: 25, fair: 120, great: 150, poor_odds: 50, great_odds: 10 }
+  :long_shot => Shape { poor: 30, fair: 90, great: 200, poor_odds: 60, great_odds: 10 }
 }
 
 pub fn generate(guests: Family, edit rng: Rng) -> List<Listing> {
@@ -43,9 +44,9 @@ pub fn generate(guests: Family, edit rng: Rng) -> List<Listing> {
       house = make_house(word, edit rng)
     }
 
-    worth = guests.worth_of(house, rng.between(600, 800))
+    worth = guests.worth_of(house, rng.between(650, 750))
     odds = make_odds(house.kind, worth, edit rng)
-    listings.push(Listing { house, fee: 5 * rng.between(3, 14), odds })
+    listings.push(Listing { house, fee: 5 * rng.between(3, 20), odds })
   }
 
   listings.sorted_by(entry => entry.house.name[..])

@@ -1,4 +1,7 @@
+import ./expert
 import ./family
+import ./review { Review }
+import ./search { Search }
 
 fn guests_for(seed: u64) -> Family { family.cast[seed % u64(family.cast.size)] }
 
@@ -25,4 +28,47 @@ test "the seed decides the catalog" {
 
 test "every family has several houses that meet its needs" (seed: u64) {
   expect catalog_for(seed).count(entry => guests_for(seed).missed_needs(entry.house) == 0) >= 6
+}
+
+const trials = 100
+
+fn trial(seed: Int) -> Search {
+  var rng = random.stream(seed, 1)
+  Search.new(catalog_for(u64(seed)), edit rng)
+}
+
+test "the expert settles for less than a great house about half the time" {
+  var settled = 0
+  for seed in 0..trials {
+    if expert.play(trial(seed)).booked?.grade != :great { settled += 1 }
+  }
+
+  expect 30 <= settled <= 70
+}
+
+test "no habit that ignores the fees comes close to good judgment" {
+  is_by_average = each(true, false)
+  max_viewings = each(1, 3, 40)
+  var loss = 0
+  for seed in 0..trials {
+    var search = trial(seed)
+    listings = copy search.known.listings
+    order = List.filled_by(size, at => Size(at)).sorted_by(at => {
+      if is_by_average {
+        -listings[at].odds.average_cents()
+      } else {
+        -listings[at].odds.great.value
+      }
+    })
+
+    for house in order.first_items(max_viewings) {
+      search.view(house)
+      if search.known.viewing_of(house)?.grade == :great { break }
+    }
+
+    search.book(search.known.best()?.house else panic("nothing was viewed"))
+    loss += Review.of(search)?.ledger.loss else panic("it wasn't booked")
+  }
+
+  expect loss / trials > 100
 }
