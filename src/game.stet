@@ -1,9 +1,14 @@
 // The state of a game. This module knows nothing about the screen or the keys.
 import random
 import ./catalog
+import ./expert
 import ./family { Family }
+import ./review { Review }
 import ./search { Search }
 import ./shortlist { Shortlist }
+
+// Both searches of one catalog, and the step that's highlighted in each.
+pub data Debrief { player: Review, expert: Review, player_row: Size, expert_row: Size = 0 }
 
 pub type Game {
   pub readonly guests: Family,
@@ -13,6 +18,7 @@ pub type Game {
   pub selected: Size? = none,
   // The highlighted row of the list of houses to book, if that's open.
   pub booking_row: Size? = none,
+  pub debrief: Debrief? = none,
 }
 
 pub fn Game.new(seed: u64) -> Game {
@@ -20,4 +26,16 @@ pub fn Game.new(seed: u64) -> Game {
   guests = family.cast[rng.below(family.cast.size)]
   listings = catalog.generate(guests, edit rng)
   Game { guests, search: Search.new(listings, edit rng) }
+}
+
+// Books a house that was viewed, and opens the debrief at the player's worst move.
+pub fn Game.book(edit self, house: Size) {
+  @search.book(house)
+  @booking_row = none
+  player = Review.of(@search) else return
+  @debrief = Debrief {
+    player_row: player.steps.find_min_by(step => -step.loss) else panic("a booking is a step"),
+    player,
+    expert: Review.of(expert.play(@search)) else panic("the expert always books"),
+  }
 }

@@ -23,4 +23,17 @@ pub fn money(amount: Int) -> Text {
   "{if amount < 0 { "-" } else { "" }}${amount.abs().with_commas()}"
 }
 
+pub fn signed_money(amount: Int) -> Text { "{if amount > 0 { "+" } else { "" }}{money(amount)}" }
+
+// Shows the cents only if there are any.
+pub fn exact_money(cents: Size) -> Text {
+  if cents % 100 == 0 {
+    money(cents / 100)
+  } else {
+    "{money(cents / 100)}.{(cents % 100).zero_pad(2)}"
+  }
+}
+
+expect signed_money(5) == "+$5" and signed_money(0) == "$0" and signed_money(-5) == "-$5"
+expect exact_money(1500) == "$15" and exact_money(1505) == "$15.05"
 expect money(0) == "$0" and money(1250) == "$1,250" and money(-35) == "-$35"

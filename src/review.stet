@@ -94,4 +94,6 @@ fn average_highest(chances: [Chance], houses: Size) -> F64 {
   average
 }
 
-fn whole_dollars(amount: F64) -> Int { amount.round().to_int() else panic("an outlook is finite") }
+pub fn whole_dollars(amount: F64) -> Int {
+  amount.round().to_int() else panic("averages and cutoffs are finite")
+}

@@ -132,11 +132,7 @@ fn booking_dialog(edit state: Game, row: Size) {
 
     state.booking_row = chosen
 
-    if ui.is_pressed(:enter, help: "book it") {
-      state.search.book(choices[chosen].house)
-      state.booking_row = none
-    }
-
+    if ui.is_pressed(:enter, help: "book it") { state.book(choices[chosen].house) }
     if ui.is_pressed(:escape, help: "one more viewing") { state.booking_row = none }
     ui.key_help()
   })

@@ -1,9 +1,13 @@
 // These tests play the game by its keys, with no terminal.
 import extra/tui { Frame }
+import ./commentary
+import ./expert
 import ./house { Feature }
 import ./listing { Odds }
+import ./look { money }
 
 const down = "\x1b[B"
+const right = "\x1b[C"
 const escape = "\x1b"
 
 type Player { state: Game, session: ui.Session }
@@ -124,4 +128,35 @@ test "the highlight stays on a house when its viewing shortens the list" {
   row = each(0..10)
   _ = player.press("u{down.repeat(row)}v")
   expect player.selected_row().starts_with("★")
+}
+
+fn words_of(text: Str) -> Text { text.words().list().join(" ") }
+
+// Returns the last word of the line that begins with `start`.
+fn last_figure(screen: Str, start: Str) -> Text {
+  line = screen.lines().first_where(each => each.trim().starts_with(start)) else panic("no {start}")
+  line.words().last() else panic("it's blank")
+}
+
+test "after a booking, the expert's search and both scores are shown" {
+  var player = Player.new(each(1, 2, 3))
+  theirs = expert.play(player.state.search)
+  expect not player.press("v").contains("expert")
+  screen = player.press("b\r")
+  expect last_figure(screen, "You ") == money(player.found(0) - player.fee(0))
+  expect last_figure(screen, "The expert ") == money(theirs.score() else panic("unbooked"))
+  for viewing in theirs.known.viewings {
+    expect screen.contains(theirs.known.listings[viewing.house].house.name)
+  }
+}
+
+test "the highlighted move is explained in full, in either search" {
+  var player = Player.new(each(1, 2, 3))
+  screen = player.press("v{down}v{down}vb\r")
+  debrief = player.state.debrief else panic("there's no debrief")
+  expect debrief.player.steps.all(
+    step => step.loss <= debrief.player.steps[debrief.player_row].loss
+  )
+  expect words_of(screen).contains(commentary.explain(debrief.player, debrief.player_row))
+  expect words_of(player.press("{right}{down}")).contains(commentary.explain(debrief.expert, 1))
 }

@@ -1,0 +1,69 @@
+// Puts a review into words.
+import ./expert
+import ./knowledge { Knowledge }
+import ./look { money }
+import ./review { Review }
+
+// These take dollars for one family.
+pub table judgment_word(loss: Size) -> Str {
+  0        => "Flawless"
+  1..=30   => "Good"
+  31..=100 => "Shaky"
+  else     => "Poor"
+}
+
+pub fn luck_word(luck: Int) -> Str {
+  if luck > 50 { "good" } else if luck < -50 { "bad" } else { "ordinary" }
+}
+
+// Says why a step was sound or not, from what was known before it.
+pub fn explain(reviewed: Review, at: Size) -> Text {
+  known = reviewed.known.after(at)
+  step = reviewed.steps[at]
+  if step.loss == 0 {
+    return match step.move {
+      :view(house) => "Sound. {appraisal(known, house)}"
+      :book(_) => "Sound. With {in_hand(known)} in hand, there was nothing to gain by looking on."
+    }
+  }
+
+  lost = money(step.loss)
+  match (step.move, expert.advise(known)) {
+    (:view(house), :book(_)) =>
+      "One viewing too many, which loses {lost} on average. {appraisal(known, house)}"
+    (:view(house), :view(better)) => {
+      theirs = "{name(known, house)} had a cutoff of only {cutoff(known, house)}."
+      "Not the best house to try, which loses {lost} on average. {theirs} {appraisal(known, better)}"
+    }
+    (:book(house), :view(better)) => {
+      slip = if is_best(known, house) { "" } else { " and not on the best house seen," }
+      "Stopped too soon,{slip} which loses {lost} on average. {appraisal(known, better)}"
+    }
+    (:book(_), :book(best)) =>
+      "The right time to stop, but {name(known, best)} was worth {lost} more."
+  }
+}
+
+fn appraisal(known: Knowledge, house: Size) -> Text {
+  entry = known.listings[house]
+  opening = "{entry.house.name} had a cutoff of {cutoff(known, house)}"
+  best = known.best()
+    else return "{opening}: with less than that in hand, it's worth its {money(entry.fee)} fee."
+  gain = look.exact_money(expert.gain_cents(entry.odds, known.value_of(best)))
+  "{opening}. With {in_hand(known)} in hand, it would add {gain} on average, for a {money(entry.fee)} fee."
+}
+
+fn name(known: Knowledge, house: Size) -> Text { known.listings[house].house.name }
+
+fn cutoff(known: Knowledge, house: Size) -> Text {
+  money(review.whole_dollars(expert.cutoff(known.listings[house])))
+}
+
+fn in_hand(known: Knowledge) -> Text {
+  if known.best() is some(best) { money(known.value_of(best)) } else { "nothing" }
+}
+
+fn is_best(known: Knowledge, house: Size) -> Bool {
+  known.viewing_of(house).map(seen => known.value_of(seen))
+    == known.best().map(best => known.value_of(best))
+}

@@ -1,0 +1,100 @@
+// The screen that sets the player's search beside the expert's.
+import extra/term_ui as ui
+import extra/tui { Style }
+import ./commentary
+import ./game { Debrief }
+import ./look { accent, bad, good, grade_style, money, muted, plain, signed_money, strong }
+import ./review { Ledger, Review, Step }
+
+const step_columns = [
+  ui.TableColumn { title: "House" },
+  ui.TableColumn { title: "Fee", width: :fixed(4), align: :right },
+  ui.TableColumn { title: "Found", width: :fixed(6), align: :right },
+  ui.TableColumn { title: "Move", width: :fixed(7), align: :right },
+]
+
+pub fn show(edit debrief: Debrief) {
+  ledger = debrief.player.ledger
+  judgment = commentary.judgment_word(ledger.loss)
+  ui.label("{judgment} judgment, {commentary.luck_word(ledger.luck())} luck.", style: accent)
+
+  ui.row(() => {
+    debrief.player_row = steps("player", "Your search", debrief.player, debrief.player_row)
+    debrief.expert_row = steps("expert", "The expert's search", debrief.expert, debrief.expert_row)
+  })
+
+  if ui.is_pressed(:left) { ui.focus("player") }
+  if ui.is_pressed(:right) { ui.focus("expert") }
+  ui.column(
+    height: :fixed(4),
+    padding: (2, 0),
+    () => ui.text(
+      if ui.has_focus("expert") {
+        commentary.explain(debrief.expert, debrief.expert_row)
+      } else {
+        commentary.explain(debrief.player, debrief.player_row)
+      }
+    ),
+  )
+
+  ledger_heading()
+  ledger_line("You", ledger)
+  ledger_line("The expert", debrief.expert.ledger)
+}
+
+// Returns the row that's highlighted.
+fn steps(name: Str, title: Str, reviewed: Review, selected: Size) -> Size {
+  var moved_to = selected
+  ui.panel(title, width: :fill, () => {
+    moved_to = ui.table_list(name, step_columns, reviewed.steps.size, selected, (row, column) => {
+      step_cell(reviewed, reviewed.steps[row], column)
+    })
+  })
+
+  moved_to
+}
+
+fn step_cell(reviewed: Review, step: Step, column: Size) {
+  (house, is_booking) = match step.move {
+    :view(at) => (at, false)
+    :book(at) => (at, true)
+  }
+
+  entry = reviewed.known.listings[house]
+  viewing = reviewed.known.viewing_of(house) else panic("each step's house has been viewed")
+  match column {
+    0 => ui.label(entry.house.name, style: if is_booking { strong } else { plain })
+    1 if is_booking => ui.label("book", style: strong)
+    1 => ui.label(money(entry.fee), align: :right)
+    2 => ui.label(
+      money(reviewed.known.value_of(viewing)),
+      style: grade_style(viewing.grade),
+      align: :right,
+    )
+    _ if step.loss == 0 => ui.label("sound", style: good, align: :right)
+    else => ui.label(money(-step.loss), style: bad, align: :right)
+  }
+}
+
+pub fn ledger_heading() {
+  ui.row(padding: (2, 0), () => {
+    ui.label("", width: :fixed(name_width))
+    for title in ["Par", "Judgment", "Luck", "Score"] { figure(title, muted) }
+  })
+}
+
+pub fn ledger_line(name: Str, ledger: Ledger) {
+  ui.row(padding: (2, 0), () => {
+    ui.label(name, width: :fixed(name_width))
+    figure(money(ledger.par), plain)
+    figure(money(-ledger.loss), if ledger.loss == 0 { good } else { bad })
+    figure(signed_money(ledger.luck()), if ledger.luck() >= 0 { good } else { bad })
+    figure(money(ledger.score), strong)
+  })
+}
+
+const name_width = 18
+
+fn figure(text: Str, style: Style) {
+  ui.label(text, style: style, align: :right, width: :fixed(11))
+}
