@@ -36,7 +36,14 @@ table shape(kind: Kind) -> Shape {
   :long_shot => Shape { poor: 30, fair: 90, great: 200, poor_odds: 60, great_odds: 10 }
 }
 
-pub fn generate(guests: Family, edit rng: Rng) -> List<Listing> {
+// Fees are in steps of five dollars.
+pub table Week | title: Str    | lowest_fee: Int | highest_fee: Int {
+  quiet        | "low season"  | 10              | 70
+  usual        | "mid season"  | 15              | 100
+  peak         | "high season" | 30              | 130
+}
+
+pub fn generate(guests: Family, week: Week, edit rng: Rng) -> List<Listing> {
   var listings = List<Listing>()
   for at, word in rng.sample(first_words, size) {
     var house = make_house(word, edit rng)
@@ -46,7 +53,8 @@ pub fn generate(guests: Family, edit rng: Rng) -> List<Listing> {
 
     worth = guests.worth_of(house, rng.between(650, 750))
     odds = make_odds(house.kind, worth, edit rng)
-    listings.push(Listing { house, fee: 5 * rng.between(3, 20), odds })
+    fee = 5 * rng.between(week.lowest_fee / 5, week.highest_fee / 5)
+    listings.push(Listing { house, fee, odds })
   }
 
   listings.sorted_by(entry => entry.house.name[..])

@@ -7,7 +7,7 @@ fn guests_for(seed: u64) -> Family { family.cast[seed % u64(family.cast.size)] }
 
 fn catalog_for(seed: u64) -> List<Listing> {
   var rng = random.new(seed)
-  generate(guests_for(seed), edit rng)
+  generate(guests_for(seed), Week.all[seed % 3], edit rng)
 }
 
 test "a catalog has forty houses, each with its own name" (seed: u64) {
@@ -23,7 +23,7 @@ test "every viewing costs something, and every house is a gamble" (seed: u64) {
 
 test "the seed decides the catalog" {
   expect catalog_for(1) == catalog_for(1)
-  expect catalog_for(1) != catalog_for(11)
+  expect catalog_for(1) != catalog_for(31)
 }
 
 test "every family has several houses that meet its needs" (seed: u64) {

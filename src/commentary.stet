@@ -2,18 +2,51 @@
 import ./expert
 import ./knowledge { Knowledge }
 import ./look { money }
-import ./review { Review }
+import ./review { Ledger, Review }
 
-// These take dollars for one family.
-pub table judgment_word(loss: Size) -> Str {
+// `loss` and `luck` are dollars for each family, here and below.
+pub fn verdict(loss: Size, luck: Int) -> Text {
+  "{judgment_word(loss)} judgment, {luck_word(luck)} luck."
+}
+
+table judgment_word(loss: Size) -> Str {
   0        => "Flawless"
   1..=30   => "Good"
   31..=100 => "Shaky"
   else     => "Poor"
 }
 
-pub fn luck_word(luck: Int) -> Str {
+fn luck_word(luck: Int) -> Str {
   if luck > 50 { "good" } else if luck < -50 { "bad" } else { "ordinary" }
+}
+
+pub table rank(loss: Size) -> Str {
+  0         => "the expert's equal"
+  1..=30    => "head of lettings"
+  31..=100  => "trusted agent"
+  101..=200 => "keeper of the keys"
+  else      => "tourist"
+}
+
+// Splits the gap between the two scores into judgment and luck.
+pub fn comparison(player: Ledger, rival: Ledger) -> Text {
+  lead = player.score - rival.score
+  outcome = if lead == 0 {
+    "You tied with the expert."
+  } else if lead > 0 {
+    "You beat the expert by {money(lead)}."
+  } else {
+    "The expert beat you by {money(-lead)}."
+  }
+
+  edge = player.luck() - rival.luck()
+  luck = if edge == 0 {
+    "luck favored neither of you"
+  } else {
+    "luck favored {if edge > 0 { "you" } else { "the expert" }} by {money(edge.abs())}"
+  }
+
+  "{outcome} Your mistakes cost {money(player.loss)}, and {luck}."
 }
 
 // Says why a step was sound or not, from what was known before it.

@@ -44,3 +44,18 @@ test "each kind of mistake" {
     .starts_with("Stopped too soon, and not on the best house seen, which loses $580")
   expect comment(1400, [0, 2], 2, 2) == "The right time to stop, but Safe was worth $1,200 more."
 }
+
+test "a lucky win isn't called good judgment, nor an unlucky loss bad" {
+  rival = Ledger { par: 1000, score: 900 }
+  lucky = Ledger { par: 1000, loss: 250, score: 1300 }
+  expect verdict(lucky.loss, lucky.luck()) == "Poor judgment, good luck."
+  expect comparison(lucky, rival)
+    == "You beat the expert by $400. Your mistakes cost $250, and luck favored you by $650."
+
+  unlucky = Ledger { par: 1000, loss: 10, score: 500 }
+  expect verdict(unlucky.loss, unlucky.luck()) == "Good judgment, bad luck."
+  expect comparison(unlucky, rival)
+    == "The expert beat you by $400. Your mistakes cost $10, and luck favored the expert by $390."
+  expect comparison(rival, rival)
+    == "You tied with the expert. Your mistakes cost $0, and luck favored neither of you."
+}

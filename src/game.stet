@@ -1,41 +1,60 @@
-// The state of a game. This module knows nothing about the screen or the keys.
+// A season of arriving families. This module knows nothing about the screen or the keys.
 import random
-import ./catalog
-import ./expert
-import ./family { Family }
-import ./review { Review }
-import ./search { Search }
-import ./shortlist { Shortlist }
+import ./catalog { Week }
+import ./family
+import ./review { Ledger }
+import ./round { Round }
 
-// Both searches of one catalog, and the step that's highlighted in each.
-pub data Debrief { player: Review, expert: Review, player_row: Size, expert_row: Size = 0 }
+// One family arrives in each.
+pub const weeks: List<Week> = [:quiet, :usual, :peak, :peak, :usual, :quiet]
+
+pub data Placement { family_name: Text, player: Ledger, expert: Ledger }
 
 pub type Game {
-  pub readonly guests: Family,
-  pub search: Search,
-  pub shortlist: Shortlist = Shortlist.new(),
-  // The highlighted house, by its position in the catalog, or none for the top of the shortlist.
-  pub selected: Size? = none,
-  // The highlighted row of the list of houses to book, if that's open.
-  pub booking_row: Size? = none,
-  pub debrief: Debrief? = none,
+  pub readonly seed: u64,
+  // The rounds before this one, or all of them once the season is over.
+  pub readonly past: List<Placement> = [],
+  pub round: Round,
 }
 
-pub fn Game.new(seed: u64) -> Game {
-  var rng = random.new(seed)
-  guests = family.cast[rng.below(family.cast.size)]
-  listings = catalog.generate(guests, edit rng)
-  Game { guests, search: Search.new(listings, edit rng) }
+pub fn Game.new(seed: u64) -> Game { Game { seed, round: deal(seed, 0) } }
+
+// Each round has its own generator, so a seed gives the same season however it's played.
+fn deal(seed: u64, number: Size) -> Round {
+  var casting = random.stream(seed, 0), rng = random.stream(seed, number + 1)
+  arrivals = casting.sample(family.cast, weeks.size)
+  Round.new(arrivals[number], weeks[number], edit rng)
 }
 
-// Books a house that was viewed, and opens the debrief at the player's worst move.
-pub fn Game.book(edit self, house: Size) {
-  @search.book(house)
-  @booking_row = none
-  player = Review.of(@search) else return
-  @debrief = Debrief {
-    player_row: player.steps.find_min_by(step => -step.loss) else panic("a booking is a step"),
-    player,
-    expert: Review.of(expert.play(@search)) else panic("the expert always books"),
+pub fn Game.is_over(self) -> Bool { @past.size == weeks.size }
+
+pub fn Game.is_last_round(self) -> Bool { @past.size == weeks.size - 1 }
+
+// Moves on to the next family, or ends the season. It does nothing until this one is housed.
+pub fn Game.advance(edit self) {
+  if @is_over() { return }
+  debrief = @round.debrief else return
+  @past.push(Placement {
+    family_name: @round.guests.name,
+    player: debrief.player.ledger,
+    expert: debrief.expert.ledger,
+  })
+
+  if not @is_over() { @round = deal(@seed, @past.size) }
+}
+
+// Returns the player's total and the expert's, for every family that's been housed.
+pub fn Game.totals(self) -> (Ledger, Ledger) {
+  var player = Ledger {}, expert = Ledger {}
+  for placement in @past {
+    player.add(placement.player)
+    expert.add(placement.expert)
   }
+
+  if not @is_over() and @round.debrief is some(debrief) {
+    player.add(debrief.player.ledger)
+    expert.add(debrief.expert.ledger)
+  }
+
+  (player, expert)
 }

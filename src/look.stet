@@ -7,6 +7,7 @@ pub const plain = Style {}
 pub const strong = Style { bold: true }
 pub const muted = Style { dim: true }
 pub const accent = Style { color: :cyan, bold: true }
+pub const banner = Style { color: :cyan, reverse: true }
 pub const good = Style { color: :green }
 pub const bad = Style { color: :red }
 

@@ -15,6 +15,12 @@ pub data Ledger { par: Int = 0, loss: Size = 0, score: Int = 0 }
 
 pub fn Ledger.luck(self) -> Int { @score - (@par - @loss) }
 
+pub fn Ledger.add(edit self, other: Ledger) {
+  @par += other.par
+  @loss += other.loss
+  @score += other.score
+}
+
 // There's a step for each viewing, and then one for the booking.
 pub data Review { known: Knowledge, steps: List<Step>, ledger: Ledger }
 
@@ -46,6 +52,8 @@ fn outlook_of_viewing(known: Knowledge, house: Size) -> F64 {
   var expected = -F64(entry.fee)
   for grade in Grade.all {
     var next = copy known
+
+    // allow(slow-guard): the outlook below costs far more than checking that the house is new.
     next.learn(Viewing { house, grade })
     expected += F64(entry.odds.outcome(grade).percent) / 100.0 * outlook(next)
   }

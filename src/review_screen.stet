@@ -2,7 +2,8 @@
 import extra/term_ui as ui
 import extra/tui { Style }
 import ./commentary
-import ./game { Debrief }
+import ./family { Family }
+import ./round { Debrief }
 import ./look { accent, bad, good, grade_style, money, muted, plain, signed_money, strong }
 import ./review { Ledger, Review, Step }
 
@@ -13,10 +14,12 @@ const step_columns = [
   ui.TableColumn { title: "Move", width: :fixed(7), align: :right },
 ]
 
-pub fn show(edit debrief: Debrief) {
+pub fn show(guests: Family, edit debrief: Debrief) {
   ledger = debrief.player.ledger
-  judgment = commentary.judgment_word(ledger.loss)
-  ui.label("{judgment} judgment, {commentary.luck_word(ledger.luck())} luck.", style: accent)
+  ui.row(padding: (1, 0), () => {
+    ui.label(commentary.verdict(ledger.loss, ledger.luck()), style: accent, width: :fill)
+    ui.label("The {guests.name} have their keys.")
+  })
 
   ui.row(() => {
     debrief.player_row = steps("player", "Your search", debrief.player, debrief.player_row)

@@ -3,7 +3,7 @@ import extra/term_ui as ui
 import extra/tui { Run, Style }
 import ./family { Family }
 import ./filter_bar
-import ./game { Game }
+import ./round { Round }
 import ./house { Feature }
 import ./house_panel
 import ./knowledge { Knowledge }
@@ -24,7 +24,7 @@ fn heading(column: Column, house_count: Str) -> ui.TableColumn {
   }
 }
 
-pub fn show(edit state: Game) {
+pub fn show(edit state: Round) {
   introduce(state.guests)
   if filter_bar.show(edit state.shortlist, state.guests) { state.selected = none }
   shown = state.shortlist.houses(state.guests, state.search.known)
@@ -119,7 +119,7 @@ fn standing(known: Knowledge) -> Text {
 }
 
 // Lists the houses that were viewed, with the best first.
-fn booking_dialog(edit state: Game, row: Size) {
+fn booking_dialog(edit state: Round, row: Size) {
   known = copy state.search.known
   choices = known.viewings.sorted_by(viewing => -known.value_of(viewing))
   ui.dialog("book", "Book which house?", width: :fixed(56), gap: 1, () => {

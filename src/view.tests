@@ -4,7 +4,6 @@ import ./commentary
 import ./expert
 import ./house { Feature }
 import ./listing { Odds }
-import ./look { money }
 
 const down = "\x1b[B"
 const right = "\x1b[C"
@@ -31,7 +30,7 @@ fn Player.selected_row(edit self) -> Text { ui.highlighted_text(@frame()) }
 test "each row shows a house's fee and all of its odds" {
   var player = Player.new(1)
   _ = player.press(down)
-  entry = player.state.search.known.listings[1]
+  entry = player.state.round.search.known.listings[1]
   row = player.selected_row().replace(",", "").words().list().join(" ")
   Odds { poor, fair, great } = entry.odds
   expect row.starts_with(entry.house.name)
@@ -42,10 +41,10 @@ test "each row shows a house's fee and all of its odds" {
 
 // Returns the value that the player's nth viewing found, counting from 0.
 fn Player.found(self, nth: Size) -> Int {
-  @state.search.known.value_of(@state.search.known.viewings[nth])
+  @state.round.search.known.value_of(@state.round.search.known.viewings[nth])
 }
 
-fn Player.fee(self, house: Size) -> Int { @state.search.known.listings[house].fee }
+fn Player.fee(self, house: Size) -> Int { @state.round.search.known.listings[house].fee }
 
 test "a viewing shows what was found, and is charged once" {
   var player = Player.new(1)
@@ -68,7 +67,7 @@ test "booking offers the best house first, but any that was viewed will do" {
   _ = player.press("v{down}vb{down.repeat(choice)}\r")
   values = [player.found(0), player.found(1)].sorted().reversed()
   expect values[0] != values[1]
-  expect player.state.search.score() == values[choice] - player.fee(0) - player.fee(1)
+  expect player.state.round.search.score() == values[choice] - player.fee(0) - player.fee(1)
 }
 
 test "Esc goes back for one more viewing" {
@@ -76,14 +75,15 @@ test "Esc goes back for one more viewing" {
   expect player.press("vb").contains("Book which")
   _ = player.press(escape)
   _ = player.press("{down}v")
-  expect player.state.search.known.viewings.size == 2 and player.state.search.booked is none
+  expect player.state.round.search.known.viewings.size == 2
+    and player.state.round.search.booked is none
 }
 
 test "the screen says what the family needs, and whether the highlighted house has it" {
   var player = Player.new(1)
-  guests = copy player.state.guests
+  guests = copy player.state.round.guests
   expect player.press("").contains("The {guests.name}")
-  for entry in copy player.state.search.known.listings {
+  for entry in copy player.state.round.search.known.listings {
     screen = player.press("")
     expect screen.contains("Need room for {guests.party}")
     expect screen.contains("Misses") == (guests.missed_needs(entry.house) > 0)
@@ -94,32 +94,32 @@ test "the screen says what the family needs, and whether the highlighted house h
 test "filters and orders are free" (choices: List<u8>) {
   var player = Player.new(1)
   _ = player.press("v")
-  before = copy player.state.search.known
+  before = copy player.state.round.search.known
   keys = "rdlpswufco".char_list()
   for choice in choices.first_items(30) { _ = player.press("{keys[choice % keys.size]}") }
-  expect player.state.search.known == before
+  expect player.state.round.search.known == before
 }
 
 test "a filter's key narrows the list, and v views the house that's then at the top" {
   var player = Player.new(1)
-  listings = copy player.state.search.known.listings
+  listings = copy player.state.round.search.known.listings
   (key, feature) = each(('d', Feature.dogs), ('l', :level), ('p', :pool), ('s', :sea), ('w', :wifi))
   screen = player.press("{down}{down}{key}v")
   expect screen.contains("● {feature.name}")
   expect screen.contains("{listings.count(entry => entry.house.features.has(feature))} of 40")
-  expect player.state.search.known.viewings[0].house
+  expect player.state.round.search.known.viewings[0].house
     == listings.find_where(entry => entry.house.features.has(feature))
 }
 
 test "there's nothing to view when the filters leave no house" {
   var seed: u64 = 1
-  while Game.new(seed).search.known.listings.any(entry => entry.house.features.size == 5) {
+  while Game.new(seed).round.search.known.listings.any(entry => entry.house.features.size == 5) {
     seed += 1
   }
 
   var player = Player.new(seed)
   expect player.press("rdlpswv").contains("No house passes")
-  expect player.state.search.known.viewings.is_empty()
+  expect player.state.round.search.known.viewings.is_empty()
   expect player.press("c").contains("40 of 40")
 }
 
@@ -140,8 +140,8 @@ fn last_figure(screen: Str, start: Str) -> Text {
 
 test "after a booking, the expert's search and both scores are shown" {
   var player = Player.new(each(1, 2, 3))
-  theirs = expert.play(player.state.search)
-  expect not player.press("v").contains("expert")
+  theirs = expert.play(player.state.round.search)
+  expect not player.press("v").contains("expert's search")
   screen = player.press("b\r")
   expect last_figure(screen, "You ") == money(player.found(0) - player.fee(0))
   expect last_figure(screen, "The expert ") == money(theirs.score() else panic("unbooked"))
@@ -153,10 +153,24 @@ test "after a booking, the expert's search and both scores are shown" {
 test "the highlighted move is explained in full, in either search" {
   var player = Player.new(each(1, 2, 3))
   screen = player.press("v{down}v{down}vb\r")
-  debrief = player.state.debrief else panic("there's no debrief")
+  debrief = player.state.round.debrief else panic("there's no debrief")
   expect debrief.player.steps.all(
     step => step.loss <= debrief.player.steps[debrief.player_row].loss
   )
   expect words_of(screen).contains(commentary.explain(debrief.player, debrief.player_row))
   expect words_of(player.press("{right}{down}")).contains(commentary.explain(debrief.expert, 1))
+}
+
+test "a season can be played to its end, and another begun" {
+  var player = Player.new(1), total = 0
+  for number in 1..=6 {
+    expect player.press("n").contains("Family {number} of 6")
+    screen = player.press("vb\r\r")
+    total += player.found(0) - player.fee(0)
+    expect screen.contains("You {money(total)}  Expert")
+  }
+
+  screen = player.press("nn")
+  expect screen.contains("Your rank") and last_figure(screen, "You  ") == money(total)
+  expect player.press("p").contains("Family 1 of 6") and player.state.seed == 2
 }

@@ -1,0 +1,29 @@
+// The screen that sums up a season.
+import extra/term_ui as ui
+import ./commentary
+import ./game { Game }
+import ./look { accent, muted }
+import ./review_screen { ledger_heading, ledger_line }
+
+pub fn show(state: Game) {
+  (player, expert) = state.totals()
+  families = state.past.size
+  loss = player.loss.ceil_div(families)
+  ui.column(padding: (2, 1), () => {
+    ui.label(commentary.verdict(loss, player.luck() / families), style: accent)
+  })
+
+  ledger_heading()
+  for placement in state.past { ledger_line("The {placement.family_name}", placement.player) }
+  ui.separator()
+  ledger_line("You", player)
+  ledger_line("The expert", expert)
+
+  ui.column(gap: 1, padding: (2, 1), () => {
+    ui.text(commentary.comparison(player, expert))
+    ui.label("Your rank, on judgment alone: {commentary.rank(loss)}.", style: accent)
+    ui.label("To play these houses again, start with --seed {state.seed}", style: muted)
+  })
+
+  ui.spacer()
+}
