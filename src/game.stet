@@ -15,6 +15,7 @@ pub type Game {
   // The rounds before this one, or all of them once the season is over.
   pub readonly past: List<Placement> = [],
   pub round: Round,
+  pub shows_help: Bool = false,
 }
 
 pub fn Game.new(seed: u64) -> Game { Game { seed, round: deal(seed, 0) } }

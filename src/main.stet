@@ -38,6 +38,7 @@ fn run_on_screen(edit state: Game) -> ui.Ending {
 fn main() -> u8 {
   options = cli.read<Options>("one-more-viewing") catch e { return cli.report(e) }
   var state = Game.new(options.seed else u64(Random.below(fresh_seeds)))
+  state.shows_help = true
   ending = run_on_screen(edit state) catch e {
     return io.report(1, "one-more-viewing: can't use the terminal: {e}")
   }

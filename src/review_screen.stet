@@ -26,8 +26,8 @@ pub fn show(guests: Family, edit debrief: Debrief) {
     debrief.expert_row = steps("expert", "The expert's search", debrief.expert, debrief.expert_row)
   })
 
-  if ui.is_pressed(:left) { ui.focus("player") }
-  if ui.is_pressed(:right) { ui.focus("expert") }
+  if ui.is_pressed(:left, help: "your moves") { ui.focus("player") }
+  if ui.is_pressed(:right, help: "the expert's") { ui.focus("expert") }
   ui.column(
     height: :fixed(4),
     padding: (2, 0),

@@ -1,18 +1,46 @@
 // Chooses the screen to show, and handles the keys that lead from one to another.
 import extra/term_ui as ui
 import ./game { Game }
+import ./help_screen
 import ./look { money }
 import ./review_screen
 import ./search_screen
 import ./season_screen
 
+// In a smaller window, odds would be cut off.
+const min_columns = 80
+const min_rows = 24
+
 // This runs again after every key, so the state may change only inside a handler, such as
 // `if ui.is_pressed(…)`.
 pub fn show(edit state: Game) {
-  title_bar(state)
+  ui.with_size((columns, rows) => {
+    if columns < min_columns or rows < min_rows {
+      ui.text("Make the window at least {min_columns} columns by {min_rows} rows.")
+    } else {
+      title_bar(state)
+      current_screen(edit state)
+    }
 
-  // Each screen is left by a different key, so that pressing one twice can't skip a screen or pay
-  // for a viewing.
+    if ui.is_pressed(:char('q'), help: "quit") { ui.quit() }
+    ui.key_help()
+  })
+}
+
+// Each screen is left by a different key, so that pressing one twice can't skip a screen or pay for
+// a viewing.
+fn current_screen(edit state: Game) {
+  if state.shows_help {
+    help_screen.show()
+    if ui.is_pressed(:char(' '), help: "play")
+        or ui.is_pressed(:escape)
+        or ui.is_pressed(:char('?')) {
+      state.shows_help = false
+    }
+
+    return
+  }
+
   if state.is_over() {
     season_screen.show(state)
     if ui.is_pressed(:char('p'), help: "play another season") { state = Game.new(state.seed +% 1) }
@@ -24,8 +52,7 @@ pub fn show(edit state: Game) {
     search_screen.show(edit state.round)
   }
 
-  if ui.is_pressed(:char('q'), help: "quit") { ui.quit() }
-  ui.key_help()
+  if ui.is_pressed(:char('?'), help: "help") { state.shows_help = true }
 }
 
 fn title_bar(state: Game) {

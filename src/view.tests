@@ -174,3 +174,18 @@ test "a season can be played to its end, and another begun" {
   expect screen.contains("Your rank") and last_figure(screen, "You  ") == money(total)
   expect player.press("p").contains("Family 1 of 6") and player.state.seed == 2
 }
+
+test "the help fits the screen, and no key pays for a viewing behind it" {
+  var player = Player.new(1)
+  screen = player.press("?v\r")
+  expect screen.contains("change the order") and not screen.contains("…")
+  expect player.press(" ").contains("Nothing viewed yet")
+}
+
+test "a small window pauses the game" {
+  var player = Player.new(1)
+  player.session.resize(each((79, 24), (80, 23)))
+  expect player.press("v").contains("Make the window")
+  player.session.resize((80, 24))
+  expect player.press("").contains("Nothing viewed yet")
+}
