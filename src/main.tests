@@ -36,3 +36,17 @@ test "it says so if there's no terminal" {
   Terminal.attached = false
   expect main() == 1 and Log.lines.any(line => line.contains("can't use the terminal"))
 }
+
+test "--seed chooses the season" {
+  run_as_written()
+  Env.arguments = ["--seed", "4821"]
+  Stdin.after(1s, " " + "vb\rn".repeat(6))
+  Stdin.after(2s, "q")
+  expect main() == 0 and Stdout.out.contains("--seed 4821")
+}
+
+test "a seed that isn't a number from 0 up is refused" {
+  run_as_written()
+  Env.arguments = ["--seed", each("-1", "soon", "18446744073709551616")]
+  expect main() == 2
+}

@@ -1,9 +1,11 @@
 // These tests play the game by its keys, with no terminal.
+import random
 import extra/tui { Frame }
 import ./commentary
 import ./expert
 import ./house { Feature }
 import ./listing { Odds }
+import ./search { Search }
 
 const down = "\x1b[B"
 const right = "\x1b[C"
@@ -188,4 +190,71 @@ test "a small window pauses the game" {
   expect player.press("v").contains("Make the window")
   player.session.resize((80, 24))
   expect player.press("").contains("Nothing viewed yet")
+}
+
+test "nothing on the screen depends on a house that hasn't been viewed" (
+  seed: u64,
+  choices: List<u8>,
+) {
+  var one = Player.new(seed), other = Player.new(seed), rng = random.new(seed)
+  other.state.round.search = Search.new(one.state.round.search.known.listings, edit rng)
+  keys: List<Text> = ["r", "d", "l", "p", "s", "w", "u", "f", "c", "o", "v", down, down]
+  for choice in choices.first_items(20) {
+    key = keys[choice % keys.size]
+    _ = one.press(key)
+    _ = other.press(key)
+    if one.state.round.search.known != other.state.round.search.known { return }
+    expect one.frame().runs() == other.frame().runs()
+  }
+}
+
+test "whatever is pressed or clicked, the total is the booked values less the fees" {
+  seed = each(1, 2, 3, 4, 5)
+  var player = Player.new(u64(seed)), rng = random.new(seed), earlier = 0
+  _ = player.frame()
+  while not player.state.is_over() {
+    before = copy player.state
+    event = rng.choice(player.session.active_events()) else panic("no key works")
+    if event is :key(:char('q'), _) { continue }
+    player.session.send_event(event)
+    screen = player.frame().text()
+
+    if player.state.past.size > before.past.size { earlier += score_so_far(before) }
+    total = earlier + if player.state.is_over() { 0 } else { score_so_far(player.state) }
+    expect screen.contains("You {money(total)}  Expert")
+  }
+}
+
+// Returns this round's score, or 0 before a booking.
+fn score_so_far(state: Game) -> Int {
+  known = state.round.search.known
+  booked = state.round.search.booked else return 0
+  var score: Int = known.listings[booked.house].odds.outcome(booked.grade).value
+  for house, entry in known.listings {
+    if known.has_viewed(house) { score -= entry.fee }
+  }
+
+  score
+}
+
+test "a search of every house can be reviewed, with nothing cut off" {
+  var player = Player.new(each(1, 2, 3))
+  expect not player.press("v{down}".repeat(40)).contains("…")
+  expect not player.press("b{down.repeat(39)}").contains("…")
+  _ = player.press("\r\x1b[H")
+  debrief = player.state.round.debrief else panic("there's no debrief")
+  expect debrief.player.steps.size == 41
+  for step in 0..41 {
+    screen = player.press("")
+    expect words_of(screen).contains(commentary.explain(debrief.player, step))
+    expect not screen.contains("…")
+    _ = player.press(down)
+  }
+}
+
+test "a screen of any size can be drawn" (columns: u8, rows: u8) {
+  var player = Player.new(1)
+  _ = player.press(each("", "?", "vb", "vb\r", "vb\rn".repeat(6)))
+  player.session.resize((Int(columns), Int(rows)))
+  _ = player.frame()
 }

@@ -1,6 +1,5 @@
-// Types into the built program, PROGRAM, on a terminal of its own, and checks what it draws.
-//
-// Keep this to starting, a key or two and quitting. Test whole screens with a ui.Session.
+// Plays the longest possible season in the built program, PROGRAM, on a terminal of its own: every
+// house is viewed for every family.
 import exec
 import net
 import settings
@@ -25,13 +24,26 @@ fn main() {
     input_permit: exec.any_input(),
   }
 
-  // To pass arguments, write "{program} ARG" in place of `program`.
   :started(child) = exec.start(program, options) else panic("it didn't start")
   terminal = Exec.stream(child, :input) else panic("it has no terminal")
   var screen = tui.Pane.new(80, 24, 0)
   wait_for(terminal, edit screen, "The job")
   terminal.add(" ".bytes)
-  wait_for(terminal, edit screen, "Sleeps")
+  for family in 1..=6 {
+    wait_for(terminal, edit screen, "Family {family} of 6")
+    for _ in 0..40 {
+      wait_for(terminal, edit screen, "% ■")
+      terminal.add("v".bytes)
+      wait_for(terminal, edit screen, "you found")
+      terminal.add("\x1b[B".bytes)
+    }
+
+    terminal.add("b\r".bytes)
+    wait_for(terminal, edit screen, "Poor judgment")
+    terminal.add("n".bytes)
+  }
+
+  wait_for(terminal, edit screen, "Your rank")
   terminal.add("q".bytes)
 
   // Read to the end, since it can't end while the terminal's buffer is full.
