@@ -21,6 +21,8 @@ pub fn Knowledge.viewing_of(self, house: Size) -> Viewing? {
 }
 
 pub fn Knowledge.has_viewed(self, house: Size) -> Bool {
+  claim result == any viewing in @viewings { viewing.house == house }
+
   @viewings.any(viewing => viewing.house == house)
 }
 
@@ -34,10 +36,14 @@ pub fn Knowledge.learn(edit self, viewing: Viewing) {
 pub fn Knowledge.after(self, count: Size) -> Knowledge {
   require count <= @viewings.size
 
+  claim result.listings == @listings and result.viewings == @viewings[..count]
+
   Knowledge { listings: @listings, viewings: @viewings[..count] }
 }
 
 pub fn Knowledge.value_of(self, viewing: Viewing) -> Dollars {
+  claim result == true_value(@listings[viewing.house], viewing.grade)
+
   @listings[viewing.house].odds.outcome(viewing.grade).value
 }
 
@@ -52,3 +58,11 @@ pub fn Knowledge.best(self) -> Viewing? {
 }
 
 pub fn Knowledge.fees(self) -> Int { @viewings.sum(viewing => @listings[viewing.house].fee) }
+
+pub spec fn true_value(entry: Listing, grade: Grade) -> Int {
+  match grade {
+    :poor => entry.odds.poor.value
+    :fair => entry.odds.fair.value
+    :great => entry.odds.great.value
+  }
+}

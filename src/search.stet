@@ -20,6 +20,9 @@ pub type Search {
 
 // Settles how every house really is, before anyone has looked at one.
 pub fn Search.new(take listings: List<Listing>, edit rng: Rng) -> Search {
+  claim result.known.listings == old listings
+  claim result.known.viewings.is_empty() and result.booked is none
+
   truth = listings.map(entry => entry.odds.grade_for(rng.below(100)))
   Search { truth, known: Knowledge.new(listings) }
 }
@@ -70,17 +73,9 @@ pub fn Search.score(self) -> Int? {
   claim (result is none) == (@booked is none)
   claim if result is some(score) and @booked is some(chosen) {
     score
-      == true_value(@known.listings[chosen.house], @truth[chosen.house])
+      == knowledge.true_value(@known.listings[chosen.house], @truth[chosen.house])
         - @known.viewings.sum(viewing => @known.listings[viewing.house].fee)
   }
 
   @known.value_of(try @booked) - @known.fees()
-}
-
-spec fn true_value(entry: Listing, grade: Grade) -> Int {
-  match grade {
-    :poor => entry.odds.poor.value
-    :fair => entry.odds.fair.value
-    :great => entry.odds.great.value
-  }
 }
