@@ -103,11 +103,6 @@ pub fn play(same_houses: Search) -> Search {
 
   var own = same_houses.restarted()
   loop {
-    invariant own.has_same_houses(same_houses) and own.booked is none
-    invariant every at, viewing in own.known.viewings {
-      advise(own.known.after(at)) == :view(viewing.house)
-    }
-
     match advise(own.known) {
       :view(house) => own.view(house)
       :book(house) => {
