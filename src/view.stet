@@ -11,6 +11,9 @@ import ./season_screen
 const min_columns = 80
 const min_rows = 24
 
+// Any wider, and a house's name would be too far from its odds.
+const max_columns = 96
+
 // This runs again after every key, so the state may change only inside a handler, such as
 // `if ui.is_pressed(…)`.
 pub fn show(edit state: Game) {
@@ -18,8 +21,10 @@ pub fn show(edit state: Game) {
     if columns < min_columns or rows < min_rows {
       ui.text("Make the window at least {min_columns} columns by {min_rows} rows.")
     } else {
-      title_bar(state)
-      current_screen(edit state)
+      ui.column(width: :fixed(min(columns, max_columns)), height: :fill, () => {
+        title_bar(state)
+        current_screen(edit state)
+      })
     }
 
     if ui.is_pressed(:char('q'), help: "quit") { ui.quit() }
@@ -64,8 +69,8 @@ fn title_bar(state: Game) {
   }
 
   ui.row(gap: 2, padding: (1, 0), style: look.banner, () => {
-    ui.label("ONE MORE VIEWING", style: look.banner)
-    ui.label(progress, style: look.banner, width: :fill)
-    ui.label("You {money(player.score)}  Expert {money(expert.score)}", style: look.banner)
+    ui.label("ONE MORE VIEWING")
+    ui.label(progress, width: :fill)
+    ui.label("You {money(player.score)}  Expert {money(expert.score)}")
   })
 }

@@ -27,7 +27,10 @@ fn Player.press(edit self, keys: Str) -> Text {
   @frame().text()
 }
 
-fn Player.selected_row(edit self) -> Text { ui.highlighted_text(@frame()) }
+// The title bar is in reverse too, and comes first.
+fn Player.selected_row(edit self) -> Text {
+  ui.highlighted_text(@frame()).lines().last() else panic("nothing is highlighted")
+}
 
 test "each row shows a house's fee and all of its odds" {
   var player = Player.new(1)
@@ -257,4 +260,11 @@ test "a screen of any size can be drawn" (columns: u8, rows: u8) {
   _ = player.press(each("", "?", "vb", "vb\r", "vb\rn".repeat(6)))
   player.session.resize((Int(columns), Int(rows)))
   _ = player.frame()
+}
+
+test "the title bar is one unbroken band, which a wide window doesn't stretch" {
+  var player = Player.new(1)
+  player.session.resize((200, 40))
+  band = player.frame().runs()[0].filter(run => run.style == look.banner)
+  expect tui.row_width(band) == 96
 }
