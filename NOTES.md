@@ -15,3 +15,21 @@
    to see.
 6. Luck is never called judgment. A move is marked down only if another was better on what I knew
    at the time, and no way of searching beats the expert's on average.
+
+## Other rules
+- Any house that was viewed may be booked, even one that misses a need. A booking is final, and a
+  score may be below zero.
+- A listing's figures are already for this family. Each wish that a house meets adds $70 to what it
+  would be worth with no surprises, and each need that it misses takes away a third.
+- At least six houses in each catalog meet all of the family's needs.
+- Fees are $10 to $70 for the first and last families, $15 to $100 for the second and fifth, and $30
+  to $130 for the two in high season.
+- The expert views houses in order of their cutoffs, highest first, and takes the earlier one in the
+  catalog in a tie. It doesn't pay for a viewing that would only break even.
+- Par and each move's loss are rounded to whole dollars, so a slip of under 50 cents counts as
+  sound. Luck takes up the rounding, so that the three always add up to the score.
+- Judgment is called flawless at a loss of $0 a family, good up to $30, shaky up to $100 and poor
+  beyond that. Luck is ordinary within $50 a family. The season's rank depends on judgment alone.
+- Filters and the order start afresh for each family.
+- Another season uses the next seed, and the largest seed is followed by 0.
+- In a window that's too small, the game pauses and only quitting works.
