@@ -1,3 +1,5 @@
+import ./listing { Grade, Listing }
+
 // Views the first few houses and books the first. Returns the score, worked out by hand.
 fn Game.house_family(edit self, viewings: Size) -> Int {
   for house in 0..viewings { @round.search.view(house) }
@@ -40,4 +42,90 @@ test "a seed gives the same season however it's played" {
   }
 
   expect hasty.totals().1 == thorough.totals().1
+}
+
+// A house that a season dealt, and how it turned out.
+data Dealt { entry: Listing, grade: Grade }
+
+// Plays the seasons with seeds from 0 up, viewing every house, and returns their catalogs in order.
+fn catalogs_of(seasons: Size) -> List<List<Dealt>> {
+  var catalogs = List<List<Dealt>>()
+  for seed in 0..seasons {
+    var state = Game.new(u64(seed))
+    while not state.is_over() {
+      var opened = copy state.round.search
+      for house in 0..40 { opened.view(house) }
+      catalogs.push(opened.known.viewings.map(viewing => {
+        Dealt { entry: opened.known.listings[viewing.house], grade: viewing.grade }
+      }))
+
+      _ = state.house_family(1)
+      state.advance()
+    }
+  }
+
+  catalogs
+}
+
+// How far some results are from what the listings promised, and how far chance would take them.
+data Surprise { excess: F64 = 0.0, variance: F64 = 0.0 }
+
+fn Dealt.surprise(self, grade: Grade) -> Surprise {
+  chance = F64(@entry.odds.outcome(grade).percent) / 100.0
+  Surprise { excess: F64(Int(@grade == grade)) - chance, variance: chance * (1.0 - chance) }
+}
+
+fn Surprise.add(edit self, other: Surprise) {
+  @excess += other.excess
+  @variance += other.variance
+}
+
+// Honest rolls are five standard deviations out less than once in a million tries.
+fn Surprise.is_chance(self) -> Bool { @excess.abs() < 5.0 * @variance.sqrt() }
+
+test "in real seasons, nothing that can be seen for free says more about a house than its odds" {
+  set_time_limit(120s)
+  var groups = Map<(Text, Int, Grade), Surprise>()
+  for number, houses in catalogs_of(200) {
+    for position, house in houses {
+      for grade in Grade.all {
+        clues: List<(Text, Int)> = [
+          ("any house", 0),
+          ("family", number % 6),
+          ("position", position),
+          ("percent", house.entry.odds.outcome(grade).percent),
+          ("hundreds of dollars", house.entry.odds.fair.value / 100),
+          ("fee", house.entry.fee),
+          ("kind", Int(house.entry.house.kind)),
+          ("sleeps", house.entry.house.sleeps),
+          ("features", house.entry.house.features.size),
+        ]
+
+        for (clue, value) in clues {
+          groups.get_or_insert((clue, value, grade), Surprise {}).add(house.surprise(grade))
+        }
+      }
+    }
+  }
+
+  expect groups.filter((_, surprise) => not surprise.is_chance()).is_empty()
+}
+
+test "in real seasons, a house says nothing about another, in its own catalog or a later one" {
+  set_time_limit(120s)
+  houses = catalogs_of(30).flat_map(catalog => catalog)
+
+  // Every distance within a catalog, and the same position up to two seasons later.
+  for distance in List.filled_by(39, at => at + 1) + List.filled_by(12, at => 40 * (at + 1)) {
+    var together = Surprise {}
+    for at in distance..houses.size {
+      (one, other) = (houses[at - distance].surprise(:poor), houses[at].surprise(:poor))
+      together.add(Surprise {
+        excess: one.excess * other.excess,
+        variance: one.variance * other.variance,
+      })
+    }
+
+    expect together.is_chance()
+  }
 }

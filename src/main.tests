@@ -50,3 +50,20 @@ test "a seed that isn't a number from 0 up is refused" {
   Env.arguments = ["--seed", each("-1", "soon", "18446744073709551616")]
   expect main() == 2
 }
+
+const digits = ascii_set("0123456789")
+
+test "without --seed, each game has other houses" {
+  run_as_written()
+  var seeds = Set<Text>()
+  for _ in 0..3 {
+    Stdin.after(1s, " " + "vb\rn".repeat(6))
+    Stdin.after(2s, "q")
+    expect main() == 0
+    shown = Stdout.out.utf8_lossy()
+    rest = shown.split_text("--seed ").last() else panic("nothing was shown")
+    seeds.add(rest[..rest.skip(0, digits)])
+  }
+
+  expect seeds.size == 3
+}

@@ -2,7 +2,7 @@
 // charging for a viewing.
 import random { Rng }
 import ./knowledge { Knowledge, Viewing }
-import ./listing { Grade, Listing }
+import ./listing { Grade, Listing, Roll }
 
 pub type Search {
   truth: List<Grade>,
@@ -23,7 +23,22 @@ pub fn Search.new(take listings: List<Listing>, edit rng: Rng) -> Search {
   claim result.known.listings == old listings
   claim result.known.viewings.is_empty() and result.booked is none
 
-  truth = listings.map(entry => entry.odds.grade_for(rng.below(100)))
+  rolls = List.filled_by(listings.size, _ => Roll(rng.below(100)))
+  Search.from_rolls(listings, rolls)
+}
+
+pub fn Search.from_rolls(take listings: List<Listing>, rolls: [Roll]) -> Search {
+  require rolls.size == listings.size
+
+  claim result.known.listings == old listings
+  claim result.known.viewings.is_empty() and result.booked is none
+
+  // **Its own odds.** A house is decided by its own roll and the odds that its own listing shows.
+  claim every house, entry in result.known.listings {
+    result.truth[house] == entry.odds.grade_for(rolls[house])
+  }
+
+  truth = List.filled_by(listings.size, house => listings[house].odds.grade_for(rolls[house]))
   Search { truth, known: Knowledge.new(listings) }
 }
 
