@@ -1,36 +1,12 @@
 // These tests play the game by its keys, with no terminal.
 import random
-import extra/tui { Frame }
+import extra/tui
 import ./commentary
 import ./expert
 import ./house { Feature }
 import ./listing { Odds }
+import ./player { Player, down, escape, right, words_of }
 import ./search { Search }
-
-const down = "\x1b[B"
-const right = "\x1b[C"
-const escape = "\x1b"
-
-type Player { state: Game, session: ui.Session }
-
-fn Player.new(seed: u64) -> Player {
-  Player { state: Game.new(seed), session: ui.Session.new((80, 24)) }
-}
-
-fn Player.frame(edit self) -> Frame {
-  @session.render((edit provider) => with ui.View = edit provider { show(edit @state) })
-}
-
-// Types the keys, and returns the text that's then on the screen.
-fn Player.press(edit self, keys: Str) -> Text {
-  @session.send_keys(keys)
-  @frame().text()
-}
-
-// The title bar is in reverse too, and comes first.
-fn Player.selected_row(edit self) -> Text {
-  ui.highlighted_text(@frame()).lines().last() else panic("nothing is highlighted")
-}
 
 test "each row shows a house's fee and all of its odds" {
   var player = Player.new(1)
@@ -134,8 +110,6 @@ test "the highlight stays on a house when its viewing shortens the list" {
   _ = player.press("u{down.repeat(row)}v")
   expect player.selected_row().starts_with("★")
 }
-
-fn words_of(text: Str) -> Text { text.words().list().join(" ") }
 
 // Returns the last word of the line that begins with `start`.
 fn last_figure(screen: Str, start: Str) -> Text {

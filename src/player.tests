@@ -1,0 +1,32 @@
+// Plays the game by its keys, with no terminal.
+import extra/term_ui as ui
+import extra/tui { Frame }
+import ./game { Game }
+import ./view
+
+pub const down = "\x1b[B"
+pub const right = "\x1b[C"
+pub const escape = "\x1b"
+
+pub data Player { state: Game, session: ui.Session }
+
+pub fn Player.new(seed: u64) -> Player {
+  Player { state: Game.new(seed), session: ui.Session.new((80, 24)) }
+}
+
+pub fn Player.frame(edit self) -> Frame {
+  @session.render((edit provider) => with ui.View = edit provider { view.show(edit @state) })
+}
+
+// Types the keys, and returns the text that's then on the screen.
+pub fn Player.press(edit self, keys: Str) -> Text {
+  @session.send_keys(keys)
+  @frame().text()
+}
+
+// The title bar is in reverse too, and comes first.
+pub fn Player.selected_row(edit self) -> Text {
+  ui.highlighted_text(@frame()).lines().last() else panic("nothing is highlighted")
+}
+
+pub fn words_of(text: Str) -> Text { text.words().list().join(" ") }
