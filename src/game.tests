@@ -2,7 +2,7 @@ import ./listing { Grade, Listing }
 
 // Views the first few houses and books the first. Returns the score, worked out by hand.
 fn Game.house_family(edit self, viewings: Size) -> Int {
-  for house in 0..viewings { @round.search.view(house) }
+  for house in 0..viewings { @round.view(house) }
   @round.book(0)
   known = @round.search.known
   known.value_of(known.viewings[0]) - known.listings[..viewings].sum(entry => entry.fee)
@@ -26,7 +26,7 @@ test "a season has six different families, and its score is the sum of theirs" (
 
 test "a family can't be skipped" {
   var state = Game.new(1)
-  state.round.search.view(0)
+  state.round.view(0)
   state.advance()
   expect state.past.is_empty() and state.round.search.known.viewings.size == 1
 }

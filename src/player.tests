@@ -1,6 +1,6 @@
 // Plays the game by its keys, with no terminal.
 import extra/term_ui as ui
-import extra/tui { Frame }
+import extra/tui { Event, Frame }
 import ./game { Game }
 import ./view
 
@@ -27,6 +27,18 @@ pub fn Player.press(edit self, keys: Str) -> Text {
 // The title bar is in reverse too, and comes first.
 pub fn Player.selected_row(edit self) -> Text {
   ui.highlighted_text(@frame()).lines().last() else panic("nothing is highlighted")
+}
+
+// Returns the screen after a key or a click.
+pub fn Player.send(edit self, event: Event) -> Frame {
+  @session.send_event(event)
+  @frame()
+}
+
+// Returns every key and click that the screen listens for, including any that are added later.
+pub fn Player.events(edit self) -> List<Event> {
+  _ = @frame()
+  @session.active_events().filter(event => event is not :key(:char('q'), _))
 }
 
 pub fn words_of(text: Str) -> Text { text.words().list().join(" ") }

@@ -13,7 +13,7 @@ pub data Debrief { player: Review, expert: Review, player_row: Size, expert_row:
 pub type Round {
   pub readonly guests: Family,
   pub readonly week: Week,
-  pub search: Search,
+  pub readonly search: Search,
   pub shortlist: Shortlist = Shortlist.new(),
   // The highlighted house, by its position in the catalog, or none for the top of the shortlist.
   pub selected: Size? = none,
@@ -21,11 +21,19 @@ pub type Round {
   pub booking_row: Size? = none,
   pub debrief: Debrief? = none,
 }
+  // **Fixed quality.** A round keeps the houses that it was dealt, and no fee is ever refunded.
+  claim every method {
+    @search.has_same_houses(old @search)
+      and (old @search).known.viewings.is_prefix_of(@search.known.viewings)
+  }
 
 pub fn Round.new(guests: Family, week: Week, edit rng: Rng) -> Round {
   listings = catalog.generate(guests, week, edit rng)
   Round { guests, week, search: Search.new(listings, edit rng) }
 }
+
+// Pays to see a house. It does nothing if the house was seen already or one is booked.
+pub fn Round.view(edit self, house: Size) { @search.view(house) }
 
 // Books a house that was viewed, and opens the debrief at the player's worst move.
 pub fn Round.book(edit self, house: Size) {

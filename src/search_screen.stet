@@ -36,7 +36,7 @@ pub fn show(edit state: Round) {
     house = house_table(state.search.known, shown, state.selected)
     state.selected = house
     house_panel.show(state.guests, state.search.known, house)
-    if ui.is_pressed(:char('v'), help: "view") or ui.is_pressed(:enter) { state.search.view(house) }
+    if ui.is_pressed(:char('v'), help: "view") or ui.is_pressed(:enter) { state.view(house) }
   }
 
   ui.label(standing(state.search.known), style: strong)

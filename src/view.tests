@@ -169,22 +169,6 @@ test "a small window pauses the game" {
   expect player.press("").contains("Nothing viewed yet")
 }
 
-test "nothing on the screen depends on a house that hasn't been viewed" (
-  seed: u64,
-  choices: List<u8>,
-) {
-  var one = Player.new(seed), other = Player.new(seed), rng = random.new(seed)
-  other.state.round.search = Search.new(one.state.round.search.known.listings, edit rng)
-  keys: List<Text> = ["r", "d", "l", "p", "s", "w", "u", "f", "c", "o", "v", down, down]
-  for choice in choices.first_items(20) {
-    key = keys[choice % keys.size]
-    _ = one.press(key)
-    _ = other.press(key)
-    if one.state.round.search.known != other.state.round.search.known { return }
-    expect one.frame().runs() == other.frame().runs()
-  }
-}
-
 test "whatever is pressed or clicked, the total is the booked values less the fees" {
   seed = each(1, 2, 3, 4, 5)
   var player = Player.new(u64(seed)), rng = random.new(seed), earlier = 0
@@ -241,4 +225,54 @@ test "the title bar is one unbroken band, which a wide window doesn't stretch" {
   player.session.resize((200, 40))
   band = player.frame().runs()[0].filter(run => run.style == look.banner)
   expect tui.row_width(band) == 96
+}
+
+// Returns a search in which every house has been viewed, in the catalog's order.
+fn opened(search: Search) -> Search {
+  var all_seen = search.restarted()
+  for house in 0..40 { all_seen.view(house) }
+  all_seen
+}
+
+// Sends a key or a click, and checks that it does no more to the game than the rules allow.
+fn Player.expect_fair(edit self, event: tui.Event) {
+  before = copy @state
+  _ = @send(event)
+  (was, now) = (before.round.search, @state.round.search)
+  if @state.seed != before.seed {
+    expect before.is_over() and event == :key(:char('p'), :plain)
+  } else if @state.past != before.past {
+    expect was.booked is not none and event == :key(:char('n'), :plain)
+    expect @state.past[..@state.past.size - 1] == before.past
+  } else {
+    expect opened(now) == opened(was)
+    expect now.known.viewings.first_items(was.known.viewings.size) == was.known.viewings
+    if was.booked is not none { expect now == was }
+    if now.known != was.known {
+      expect event is :key(:char('v') | :enter, :plain)
+      expect now.known.viewings.size == was.known.viewings.size + 1
+    }
+  }
+}
+
+test "on no screen does a key change a house, undo a move, or charge a fee unless it views one" {
+  scene =
+    each("", "?", "rdlpswu", "v{down}v{down}", "v{down}vb", "vb\r", "vb\rn", "vb\rn".repeat(6))
+  var start = Player.new(1)
+  _ = start.press(scene)
+
+  // A screen could also take a key without listing it.
+  var events = start.events()
+  for byte in u8(32)..127 { events.push_unique(:key(:char(Char(byte)), :plain)) }
+  for event in events {
+    var player = copy start
+    player.expect_fair(event)
+  }
+}
+
+test "nor does any run of keys and clicks" (seed: u64) {
+  var player = Player.new(seed), rng = random.new(seed)
+  for _ in 0..60 {
+    player.expect_fair(rng.choice(player.events()) else panic("no key works"))
+  }
 }
