@@ -7,3 +7,7 @@ limits src/main.stet
   only src/round may use src/search.Search.new, src/search.Search.from_rolls
   only src/game may use src/round.Round.new
   only src/main, src/view may use src/game.Game.new
+  // The expert's search gives houses away, so only a booking may start it. Nor may a screen view a
+  // house in a copy of the search, which would cost nothing.
+  only src/round may use src/expert.play
+  only src/round, src/expert may use src/search.Search.view

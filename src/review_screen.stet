@@ -3,7 +3,7 @@ import extra/term_ui as ui
 import extra/tui { Style }
 import ./commentary
 import ./family { Family }
-import ./round { Debrief }
+import ./round { Debrief, DebriefRows }
 import ./look { accent, bad, good, grade_style, money, muted, plain, signed_money, strong }
 import ./review { Ledger, Review, Step }
 
@@ -14,7 +14,7 @@ const step_columns = [
   ui.TableColumn { title: "Move", width: :fixed(7), align: :right },
 ]
 
-pub fn show(guests: Family, edit debrief: Debrief) {
+pub fn show(guests: Family, debrief: Debrief, edit rows: DebriefRows) {
   ledger = debrief.player.ledger
   ui.row(padding: (1, 0), () => {
     ui.label(commentary.verdict(ledger.loss, ledger.luck()), style: accent, width: :fill)
@@ -22,8 +22,8 @@ pub fn show(guests: Family, edit debrief: Debrief) {
   })
 
   ui.row(() => {
-    debrief.player_row = steps("player", "Your search", debrief.player, debrief.player_row)
-    debrief.expert_row = steps("expert", "The expert's search", debrief.expert, debrief.expert_row)
+    rows.player = steps("player", "Your search", debrief.player, rows.player)
+    rows.expert = steps("expert", "The expert's search", debrief.expert, rows.expert)
   })
 
   if ui.is_pressed(:left, help: "your moves") { ui.focus("player") }
@@ -33,9 +33,9 @@ pub fn show(guests: Family, edit debrief: Debrief) {
     padding: (2, 0),
     () => ui.text(
       if ui.has_focus("expert") {
-        commentary.explain(debrief.expert, debrief.expert_row)
+        commentary.explain(debrief.expert, rows.expert)
       } else {
-        commentary.explain(debrief.player, debrief.player_row)
+        commentary.explain(debrief.player, rows.player)
       }
     ),
   )

@@ -7,8 +7,11 @@ import ./review { Review }
 import ./search { Search }
 import ./shortlist { Shortlist }
 
-// Both searches of one catalog, and the step that's highlighted in each.
-pub data Debrief { player: Review, expert: Review, player_row: Size, expert_row: Size = 0 }
+// Both searches of one catalog.
+pub data Debrief { player: Review, expert: Review }
+
+// The step that's highlighted in each.
+pub data DebriefRows { player: Size = 0, expert: Size = 0 }
 
 pub type Round {
   pub readonly guests: Family,
@@ -19,8 +22,11 @@ pub type Round {
   pub selected: Size? = none,
   // The highlighted row of the list of houses to book, if that's open.
   pub booking_row: Size? = none,
-  pub debrief: Debrief? = none,
+  pub readonly debrief: Debrief? = none,
+  pub debrief_rows: DebriefRows = DebriefRows {},
 }
+  // **Nothing unpaid.** The expert's search is there once a house is booked, and not before.
+  claim (@debrief is none) == (@search.booked is none)
   // **Fixed quality.** A round keeps the houses that it was dealt, and no fee is ever refunded.
   claim every method {
     @search.has_same_houses(old @search)
@@ -28,6 +34,10 @@ pub type Round {
   }
 
 pub fn Round.new(guests: Family, week: Week, edit rng: Rng) -> Round {
+  // It starts with nothing seen, and with no filter or highlight that could hint at a house.
+  claim result.search.known.viewings.is_empty() and result.search.booked is none
+  claim identical(result, Round { guests, week, search: result.search })
+
   listings = catalog.generate(guests, week, edit rng)
   Round { guests, week, search: Search.new(listings, edit rng) }
 }
@@ -40,8 +50,11 @@ pub fn Round.book(edit self, house: Size) {
   @search.book(house)
   @booking_row = none
   player = Review.of(@search) else return
+  @debrief_rows = DebriefRows {
+    player: player.steps.find_min_by(step => -step.loss) else panic("a booking is a step"),
+  }
+
   @debrief = Debrief {
-    player_row: player.steps.find_min_by(step => -step.loss) else panic("a booking is a step"),
     player,
     expert: Review.of(expert.play(@search)) else panic("the expert always books"),
   }

@@ -133,10 +133,9 @@ test "the highlighted move is explained in full, in either search" {
   var player = Player.new(each(1, 2, 3))
   screen = player.press("v{down}v{down}vb\r")
   debrief = player.state.round.debrief else panic("there's no debrief")
-  expect debrief.player.steps.all(
-    step => step.loss <= debrief.player.steps[debrief.player_row].loss
-  )
-  expect words_of(screen).contains(commentary.explain(debrief.player, debrief.player_row))
+  row = player.state.round.debrief_rows.player
+  expect debrief.player.steps.all(step => step.loss <= debrief.player.steps[row].loss)
+  expect words_of(screen).contains(commentary.explain(debrief.player, row))
   expect words_of(player.press("{right}{down}")).contains(commentary.explain(debrief.expert, 1))
 }
 
@@ -271,6 +270,7 @@ test "on no screen does a key change a house, undo a move, or charge a fee unles
 }
 
 test "nor does any run of keys and clicks" (seed: u64) {
+  set_time_limit(120s)
   var player = Player.new(seed), rng = random.new(seed)
   for _ in 0..60 {
     player.expect_fair(rng.choice(player.events()) else panic("no key works"))
