@@ -42,3 +42,16 @@ pub fn Player.events(edit self) -> List<Event> {
 }
 
 pub fn words_of(text: Str) -> Text { text.words().list().join(" ") }
+
+// Returns the words of each line, without the borders and scroll bars.
+pub fn lines_of(screen: Str) -> List<Text> {
+  var text = copy screen
+  for border in "╭╮╰╯─│┃".chars { text = text.replace("{border}", " ") }
+  text.lines().map(line => words_of(line))
+}
+
+// Writes an amount as the screens should, without their code.
+pub fn dollars(amount: Int) -> Text {
+  if amount < 0 { return "-{dollars(-amount)}" }
+  if amount < 1000 { "${amount}" } else { "${amount / 1000},{(amount % 1000).zero_pad(3)}" }
+}

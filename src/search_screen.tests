@@ -1,0 +1,161 @@
+// These tests read the figures that a player decides by off the screen. They work out what to
+// expect from the listings and the viewings alone, with none of the screens' helpers.
+import random
+import ./findings { finding }
+import ./knowledge { Viewing }
+import ./listing { Odds, Outcome }
+import ./player { Player, dollars, down, lines_of, words_of }
+
+fn outcomes(entry: Listing) -> List<(Text, Grade, Outcome)> {
+  Odds { poor, fair, great } = entry.odds
+  [("Poor", :poor, poor), ("Fair", :fair, fair), ("Great", :great, great)]
+}
+
+fn worth(known: Knowledge, viewing: Viewing) -> Int {
+  outcomes(known.listings[viewing.house])[Int(viewing.grade)].2.value
+}
+
+fn paid(known: Knowledge) -> Int { known.viewings.sum(seen => known.listings[seen.house].fee) }
+
+fn best_first(known: Knowledge) -> List<Viewing> {
+  known.viewings.sorted_by(viewing => -worth(known, viewing))
+}
+
+fn found(known: Knowledge, house: Size) -> Grade? {
+  known.viewings.first_where(viewing => viewing.house == house)?.grade
+}
+
+const features: List<(Feature, Text, Text)> = [
+  (:dogs, "d", "dogs"),
+  (:level, "l", "level"),
+  (:pool, "p", "pool"),
+  (:sea, "s", "sea view"),
+  (:wifi, "w", "Wi-Fi"),
+]
+
+fn titles(listed: [Feature]) -> Text { listed.map(feature => features[Int(feature)].2).join(", ") }
+
+fn expected_row(known: Knowledge, house: Size) -> Text {
+  entry = known.listings[house]
+  grade = found(known, house)
+  mark = if grade is none { "" } else if best_first(known)[0].house == house { "★" } else { "✓" }
+  letters = features.map(each => if entry.house.features.has(each.0) { each.1 } else { "·" })
+  fee = if grade is none { dollars(entry.fee) } else { "paid" }
+  odds = outcomes(entry).map(((_, its_grade, outcome)) => {
+    if grade is none {
+      "{dollars(outcome.value)} {outcome.percent}%"
+    } else if grade == its_grade {
+      "{dollars(outcome.value)} ✓"
+    } else {
+      "-"
+    }
+  })
+
+  words_of(
+    "{mark} {entry.house.name} {entry.house.sleeps} {letters.join("")} {fee} {odds.join(" ")}"
+  )
+}
+
+fn expected_fit(guests: Family, entry: Listing) -> Text {
+  missed = guests.needs.count(need => not entry.house.features.has(need))
+    + Int(entry.house.sleeps < guests.party)
+  met = guests.wishes.count(wish => entry.house.features.has(wish))
+  match (missed, met) {
+    (0, 0) => "Fits"
+    (0, 1) => "Fits, with 1 wish"
+    (0, _) => "Fits, with {met} wishes"
+    (1, _) => "Misses 1 need"
+    else => "Misses {missed} needs"
+  }
+}
+
+fn expected_panel(guests: Family, known: Knowledge, house: Size) -> List<Text> {
+  entry = known.listings[house]
+  grade = found(known, house)
+  has = if entry.house.features.is_empty() { "" } else { " · {titles(entry.house.features)}" }
+  var lines: List<Text> = [
+    "{entry.house.name} · sleeps {entry.house.sleeps}{has}",
+    "{entry.house.kind.blurb} {expected_fit(guests, entry)}",
+  ]
+
+  for (title, its_grade, outcome) in outcomes(entry).reversed() {
+    bar = if grade is none {
+      "■".repeat(outcome.percent / 5)
+    } else if grade == its_grade {
+      "◀ you found"
+    } else {
+      ""
+    }
+
+    story = finding(entry.house.kind, its_grade)
+    lines.push(words_of("{title} {dollars(outcome.value)} {outcome.percent}% {bar} {story}"))
+  }
+
+  lines
+}
+
+fn expected_standing(known: Knowledge) -> Text {
+  best = best_first(known).first()
+    else return "Nothing viewed yet. You have to view a house before you book it."
+  (name, value, fees) = (known.listings[best.house].house.name, worth(known, best), paid(known))
+  "★ {name} {dollars(value)} - fees {dollars(fees)} = {dollars(value - fees)} if you stop now"
+}
+
+fn Player.expect_highlighted(edit self, house: Size) {
+  lines = lines_of(@press(""))
+  (guests, known) = (@state.round.guests, @state.round.search.known)
+  needs = "room for {guests.party}, {titles(guests.needs)}"
+  expect lines[2] == "Need {needs.trim_suffix(", ")} Wish for {titles(guests.wishes)}"
+  expect lines[4].ends_with(" of 40 houses Sleeps Has Fee Poor Fair Great")
+  expect lines[16..21] == expected_panel(guests, known, house)
+  expect lines[22] == expected_standing(known)
+  row = expected_row(known, house)
+  expect words_of(@selected_row()) == row
+}
+
+test "every figure in a house's row and panel is right, before its viewing and after" {
+  seed = each(1..=6)
+  var player = Player.new(u64(seed)), rng = random.new(seed)
+  _ = player.press("vb\rn".repeat(seed - 1))
+  for house in 0..40 {
+    player.expect_highlighted(house)
+    if rng.below(3) == 0 {
+      _ = player.press("v")
+      expect player.state.round.search.known.viewings.last()?.house == house
+      player.expect_highlighted(house)
+    }
+
+    _ = player.press(down)
+  }
+}
+
+test "in a filtered or sorted list, the row, the panel and the viewing are of the same house" {
+  var player = Player.new(1)
+  _ = player.press("{each("", "f", "p")}{"o".repeat(each(0..4))}")
+  round = copy player.state.round
+  for house in round.shortlist.houses(round.guests, round.search.known).first_items(3) {
+    player.expect_highlighted(house)
+    _ = player.press("v{down}")
+    expect player.state.round.search.known.viewings.last()?.house == house
+  }
+}
+
+test "the booking dialog shows each house's worth, and the score that booking it then gives" {
+  var start = Player.new(u64(each(1, 2, 3)))
+  viewings = each(1, 4, 40)
+  _ = start.press("v{down}".repeat(viewings) + "b")
+  known = copy start.state.round.search.known
+  expect known.viewings.size == viewings
+  for viewing in best_first(known) {
+    (name, value) = (known.listings[viewing.house].house.name, worth(known, viewing))
+    score = value - paid(known)
+    expect start.press("").contains("Book which house?")
+    expect words_of(ui.highlighted_text(start.frame()))
+      .contains("{name} worth {dollars(value)} scores {dollars(score)}")
+
+    var player = copy start
+    expect player.press("\r").contains("You {dollars(score)}  Expert")
+    expect player.state.round.search.booked == viewing
+    _ = start.press(down)
+  }
+}
