@@ -33,6 +33,9 @@ pub fn Game.is_last_round(self) -> Bool { @past.size == weeks.size - 1 }
 
 // Moves on to the next family, or ends the season. It does nothing until this one is housed.
 pub fn Game.advance(edit self) {
+  claim @housed() == (old self).housed()
+  claim @past == @housed()
+
   if @is_over() { return }
   debrief = @round.debrief else return
   @past.push(Placement {
@@ -46,8 +49,15 @@ pub fn Game.advance(edit self) {
 
 // Returns the player's total and the expert's, for every family that's been housed.
 pub fn Game.totals(self) -> (Ledger, Ledger) {
+  // **Exact total.** Each family that's been housed counts once.
+  claim is_total(result.0, @housed().map(each => each.player))
+  claim is_total(result.1, @housed().map(each => each.expert))
+
   var player = Ledger {}, expert = Ledger {}
-  for placement in @past {
+  for at, placement in @past {
+    invariant is_total(player, @past[..at].map(each => each.player))
+    invariant is_total(expert, @past[..at].map(each => each.expert))
+
     player.add(placement.player)
     expert.add(placement.expert)
   }
@@ -58,4 +68,18 @@ pub fn Game.totals(self) -> (Ledger, Ledger) {
   }
 
   (player, expert)
+}
+
+// Every family that's been housed, including one whose debrief is still open.
+pub spec fn Game.housed(self) -> [Placement] {
+  if @past.size == weeks.size { return @past }
+  both = @round.debrief else return @past
+  (player, expert) = (both.player.ledger, both.expert.ledger)
+  @past + [Placement { family_name: @round.guests.name, player, expert }]
+}
+
+spec fn is_total(total: Ledger, parts: [Ledger]) -> Bool {
+  total.par == parts.sum(part => part.par)
+    and total.loss == parts.sum(part => part.loss)
+    and total.score == parts.sum(part => part.score)
 }

@@ -13,7 +13,12 @@ pub data Step { move: Move, loss: Size }
 
 pub data Ledger { par: Int = 0, loss: Size = 0, score: Int = 0 }
 
-pub fn Ledger.luck(self) -> Int { @score - (@par - @loss) }
+pub fn Ledger.luck(self) -> Int {
+  // Par, judgment and luck add up to the score.
+  claim @par - @loss + result == @score
+
+  @score - (@par - @loss)
+}
 
 pub fn Ledger.add(edit self, other: Ledger) {
   @par += other.par
@@ -26,6 +31,24 @@ pub data Review { known: Knowledge, steps: List<Step>, ledger: Ledger }
 
 // Returns none until a house is booked.
 pub fn Review.of(search: Search) -> Review? {
+  claim (result is none) == (search.booked is none)
+  claim if result is some(review) {
+    review.known == search.known
+      and review.ledger.score == search.score()
+      and review.ledger.loss == review.steps.sum(step => step.loss)
+  }
+
+  // **Luck is never judgment.** Par comes from the listings alone, and each move is judged on the
+  // viewings that came before it.
+  claim if result is some(review) and search.booked is some(chosen) {
+    review.ledger.par == whole_dollars(outlook(search.known.after(0)))
+      and review.steps.size == search.known.viewings.size + 1
+      and review.steps.last() == judge(search.known, :book(chosen.house))
+      and every at, viewing in search.known.viewings {
+        review.steps[at] == judge(search.known.after(at), :view(viewing.house))
+      }
+  }
+
   known = search.known
   score = try search.score()
   booked = try search.booked

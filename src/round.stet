@@ -27,6 +27,12 @@ pub type Round {
 }
   // **Nothing unpaid.** The expert's search is there once a house is booked, and not before.
   claim (@debrief is none) == (@search.booked is none)
+  // The debrief is of this very search, and of the expert's at the same listings.
+  claim if @debrief is some(both) {
+    both.player.known == @search.known
+      and both.player.ledger.score == @search.score()
+      and both.expert.known.listings == @search.known.listings
+  }
   // **Fixed quality.** A round keeps the houses that it was dealt, and no fee is ever refunded.
   claim every method {
     @search.has_same_houses(old @search)
@@ -47,6 +53,10 @@ pub fn Round.view(edit self, house: Size) { @search.view(house) }
 
 // Books a house that was viewed, and opens the debrief at the player's worst move.
 pub fn Round.book(edit self, house: Size) {
+  claim if @debrief is some(both) {
+    Review.of(@search) == both.player and Review.of(expert.play(@search)) == both.expert
+  }
+
   @search.book(house)
   @booking_row = none
   player = Review.of(@search) else return
