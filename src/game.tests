@@ -1,4 +1,5 @@
 import ./listing { Grade, Listing }
+import ./player { Player }
 
 // Views the first few houses and books the first. Returns the score, worked out by hand.
 fn Game.house_family(edit self, viewings: Size) -> Int {
@@ -42,6 +43,32 @@ test "a seed gives the same season however it's played" {
   }
 
   expect hasty.totals().1 == thorough.totals().1
+}
+
+// Returns the last screen of a season with this much loss and luck in all.
+fn season_summary(loss: Size, luck: Int) -> Text {
+  even = Ledger { par: 900, score: 900 }
+  var player = Player.new(1)
+  player.state.past =
+    List.filled(6, Placement { family_name: "Testers", player: even, expert: even })
+  player.state.past[2].player = Ledger { par: 900, loss, score: 900 - loss + luck }
+  player.press("")
+}
+
+test "a season is ranked by its loss for each family, whatever the luck" {
+  (loss, judgment, rank) = each(
+    (0, "Flawless", "the expert's equal"),
+    (1, "Good", "head of lettings"),
+    (6 * 30, "Good", "head of lettings"),
+    (6 * 30 + 1, "Shaky", "trusted agent"),
+    (6 * 100, "Shaky", "trusted agent"),
+    (6 * 100 + 1, "Poor", "keeper of the keys"),
+    (6 * 200, "Poor", "keeper of the keys"),
+    (6 * 200 + 1, "Poor", "tourist"),
+  )
+
+  screen = season_summary(loss, each(-2000, 0, 2000))
+  expect screen.contains("{judgment} judgment,") and screen.contains("judgment alone: {rank}.")
 }
 
 // A house that a season dealt, and how it turned out.

@@ -1,11 +1,14 @@
 // Plays the game by its keys, with no terminal.
 import extra/term_ui as ui
 import extra/tui { Event, Frame }
+import ./expert
 import ./game { Game }
+import ./review { Ledger }
 import ./view
 
 pub const down = "\x1b[B"
 pub const right = "\x1b[C"
+pub const home = "\x1b[H"
 pub const escape = "\x1b"
 
 pub data Player { state: Game, session: ui.Session }
@@ -41,6 +44,15 @@ pub fn Player.events(edit self) -> List<Event> {
   @session.active_events().filter(event => event is not :key(:char('q'), _))
 }
 
+// Houses this family by the expert's moves, and returns the debrief.
+pub fn Player.copy_expert(edit self) -> Text {
+  for viewing in expert.play(@state.round.search).known.viewings {
+    _ = @press("{home}{down.repeat(viewing.house)}v")
+  }
+
+  @press("b\r")
+}
+
 pub fn words_of(text: Str) -> Text { text.words().list().join(" ") }
 
 // Returns the words of each line, without the borders and scroll bars.
@@ -54,4 +66,11 @@ pub fn lines_of(screen: Str) -> List<Text> {
 pub fn dollars(amount: Int) -> Text {
   if amount < 0 { return "-{dollars(-amount)}" }
   if amount < 1000 { "${amount}" } else { "${amount / 1000},{(amount % 1000).zero_pad(3)}" }
+}
+
+// Returns the figures that belong under Par, Judgment, Luck and Score.
+pub fn ledger_words(ledger: Ledger) -> Text {
+  luck = ledger.score - ledger.par + ledger.loss
+  plus = if luck > 0 { "+" } else { "" }
+  "{dollars(ledger.par)} {dollars(-ledger.loss)} {plus}{dollars(luck)} {dollars(ledger.score)}"
 }

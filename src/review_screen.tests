@@ -1,0 +1,62 @@
+// These tests read judgment and luck off the screen. review.tests checks how they're worked out.
+import random
+import ./expert
+import ./player { Player, dollars, down, ledger_words, lines_of }
+
+// Returns the rows that a search's table should have.
+fn expected_rows(reviewed: Review) -> List<Text> {
+  known = reviewed.known
+  var rows = List<Text>()
+  for step in reviewed.steps {
+    (house, cost) = match step.move {
+      :view(at) => (at, dollars(known.listings[at].fee))
+      :book(at) => (at, "book")
+    }
+
+    viewing = known.viewings.first_where(seen => seen.house == house) else panic("it's unseen")
+    value = known.listings[house].odds.outcome(viewing.grade).value
+    mark = if step.loss == 0 { "sound" } else { dollars(-step.loss) }
+    rows.push("{known.listings[house].house.name} {cost} {dollars(value)} {mark}")
+  }
+
+  rows
+}
+
+// Returns the rows of the table on the left, for 0, or on the right, for 1.
+fn shown_rows(screen: Str, side: Size) -> List<Text> {
+  screen.lines()[4..15]
+    .map(line => lines_of(line.split_text("││").list()[side])[0])
+    .filter(row => not row.is_empty())
+}
+
+test "the debrief shows both searches move by move, and each one's par, judgment and luck" {
+  seed = each(1..=24)
+  var player = Player.new(u64(seed)), rng = random.new(seed)
+  for _ in 0..rng.between(1, 6) { _ = player.press("{down.repeat(rng.between(1, 6))}v") }
+  screen = player.press("b{down.repeat(rng.below(2))}\r")
+  mine = Review.of(player.state.round.search) else panic("it wasn't booked")
+  theirs = Review.of(expert.play(player.state.round.search)) else panic("it wasn't booked")
+
+  lines = lines_of(screen)
+  expect lines[0].ends_with(
+    "You {dollars(mine.ledger.score)} Expert {dollars(theirs.ledger.score)}"
+  )
+  expect lines[1].starts_with(commentary.verdict(mine.ledger.loss, mine.ledger.luck()))
+  expect lines[2..4]
+    == ["Your search The expert's search", "House Fee Found Move House Fee Found Move"]
+  expect shown_rows(screen, 0) == expected_rows(mine)
+  expect shown_rows(screen, 1) == expected_rows(theirs).first_items(11)
+  expect lines[20] == "Par Judgment Luck Score"
+  expect lines[21] == "You {ledger_words(mine.ledger)}"
+  expect lines[22] == "The expert {ledger_words(theirs.ledger)}"
+}
+
+test "a player who makes the expert's moves is flawless, however they turn out" {
+  var player = Player.new(u64(each(1..=12)))
+  screen = player.copy_expert()
+  lines = lines_of(screen)
+  expect lines[1].starts_with("Flawless judgment")
+  expect shown_rows(screen, 0) == shown_rows(screen, 1)
+  expect shown_rows(screen, 0).all(row => row.ends_with(" sound"))
+  expect lines[21].trim_prefix("You") == lines[22].trim_prefix("The expert")
+}

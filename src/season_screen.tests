@@ -1,0 +1,37 @@
+import ./player { Player, dollars, down, ledger_words, lines_of, words_of }
+import ./review { Ledger }
+
+fn total(parts: [Ledger]) -> Ledger {
+  Ledger {
+    par: parts.sum(part => part.par),
+    loss: parts.sum(part => part.loss),
+    score: parts.sum(part => part.score),
+  }
+}
+
+test "the title bar and the last screen add up the debriefs of a season" {
+  var player = Player.new(u64(each(1, 2, 3)))
+  var mine = List<Ledger>()
+  var theirs = List<Ledger>()
+  var rows = List<Text>()
+  var scores = "You $0 Expert $0"
+  for number in 0..6 {
+    expect lines_of(player.press(""))[0].ends_with(scores)
+    screen = if number % 3 == 1 { player.copy_expert() } else { player.press("v{down}vb\r") }
+    debrief = player.state.round.debrief else panic("there's no debrief")
+    mine.push(debrief.player.ledger)
+    theirs.push(debrief.expert.ledger)
+    rows.push("The {player.state.round.guests.name} {ledger_words(debrief.player.ledger)}")
+    scores = "You {dollars(total(mine).score)} Expert {dollars(total(theirs).score)}"
+    expect lines_of(screen)[0].ends_with(scores)
+    _ = player.press("n")
+  }
+
+  screen = player.press("")
+  lines = lines_of(screen)
+  expect lines[0].ends_with("End of the season {scores}")
+  expect lines[4] == "Par Judgment Luck Score" and lines[5..11] == rows
+  expect lines[12] == "You {ledger_words(total(mine))}"
+  expect lines[13] == "The expert {ledger_words(total(theirs))}"
+  expect words_of(screen).contains(commentary.comparison(total(mine), total(theirs)))
+}
