@@ -4,6 +4,17 @@ import ./knowledge { Knowledge }
 import ./look { money }
 import ./review { Ledger, Review }
 
+// Shares out a season's loss or luck, rounding away from zero.
+pub fn per_family(total: Int, families: Size) -> Int {
+  require families > 0
+
+  // The rounding never brings a season within a limit that it's really over, nor the reverse.
+  claim result.sign() == total.sign()
+  claim every limit: Size { (result.abs() <= limit) == (total.abs() <= limit * families) }
+
+  total.sign() * total.abs().ceil_div(families)
+}
+
 // `loss` and `luck` are dollars for each family, here and below.
 pub fn verdict(loss: Size, luck: Int) -> Text {
   "{judgment_word(loss)} judgment, {luck_word(luck)} luck."

@@ -45,6 +45,15 @@ test "each kind of mistake" {
   expect comment(1400, [0, 2], 2, 2) == "The right time to stop, but Safe was worth $1,200 more."
 }
 
+test verdict {
+  0, 0     => "Flawless judgment, ordinary luck."
+  1, 50    => "Good judgment, ordinary luck."
+  30, 51   => "Good judgment, good luck."
+  31, -50  => "Shaky judgment, ordinary luck."
+  100, -51 => "Shaky judgment, bad luck."
+  101, 0   => "Poor judgment, ordinary luck."
+}
+
 test "a lucky win isn't called good judgment, nor an unlucky loss bad" {
   rival = Ledger { par: 1000, score: 900 }
   lucky = Ledger { par: 1000, loss: 250, score: 1300 }

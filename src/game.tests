@@ -71,6 +71,11 @@ test "a season is ranked by its loss for each family, whatever the luck" {
   expect screen.contains("{judgment} judgment,") and screen.contains("judgment alone: {rank}.")
 }
 
+test "a season's luck is ordinary within $50 a family, and no further" {
+  (luck, word) = each((-301, "bad"), (-300, "ordinary"), (300, "ordinary"), (301, "good"))
+  expect season_summary(each(0, 900), luck).contains("judgment, {word} luck.")
+}
+
 // A house that a season dealt, and how it turned out.
 data Dealt { entry: Listing, grade: Grade }
 

@@ -8,9 +8,12 @@ import ./review_screen { ledger_heading, ledger_line }
 pub fn show(state: Game) {
   (player, expert) = state.totals()
   families = state.past.size
-  loss = player.loss.ceil_div(families)
+  loss = commentary.per_family(player.loss, families)
   ui.column(padding: (2, 1), () => {
-    ui.label(commentary.verdict(loss, player.luck() / families), style: accent)
+    ui.label(
+      commentary.verdict(loss, commentary.per_family(player.luck(), families)),
+      style: accent,
+    )
   })
 
   ledger_heading()
