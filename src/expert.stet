@@ -1,8 +1,10 @@
 // The expert. It follows Weitzman's rule for "Pandora's box" (1979), which no other way of
 // searching beats on average: view houses in order of their cutoffs, highest first, and stop as
 // soon as no viewing is expected to gain more than its fee.
+part proofs/expert
+
 import ./knowledge { Knowledge }
-import ./listing { Dollars, Listing, Odds, Outcome }
+import ./listing { Dollars, Listing, Odds, Outcome, Percent }
 import ./search { Search }
 
 // Each case holds a position in the catalog.
@@ -17,18 +19,48 @@ fn excess_cents(outcome: Outcome, best: Dollars) -> Int {
   max(outcome.value - best, 0) * outcome.percent
 }
 
+// An amount of `cents / percent` dollars. It's kept as a fraction so that comparisons are exact.
+pub data Cutoff { cents: Int, percent: Percent }
+
+pub fn Cutoff.dollars(self) -> F64 { F64(@cents) / F64(@percent) }
+
+fn Cutoff.is_above(self, other: Cutoff) -> Bool { @cents * other.percent > other.cents * @percent }
+
 // Returns the best value so far at which viewing this house would just break even. A viewing pays
 // for itself below that. Only the outcomes above the cutoff count toward it, so this solves for
 // each number of them, and the true answer is the highest.
-pub fn cutoff(entry: Listing) -> F64 {
-  var cents = -100 * entry.fee, percent = 0, highest = -F64.infinity()
-  for outcome in [entry.odds.great, entry.odds.fair, entry.odds.poor] {
-    cents += outcome.value * outcome.percent
-    percent += outcome.percent
-    highest = max(highest, F64(cents) / F64(percent))
+pub fn cutoff(entry: Listing) -> Cutoff {
+  claim surplus(entry, result) == 0
+  claim every best: Dollars {
+    pays_off(entry, best) == (best * result.percent < result.cents)
   }
 
+  Odds { poor, fair, great } = entry.odds
+  one = Cutoff { cents: great.value * great.percent - 100 * entry.fee, percent: great.percent }
+  two = Cutoff { cents: one.cents + fair.value * fair.percent, percent: 100 - poor.percent }
+  three = Cutoff { cents: two.cents + poor.value * poor.percent, percent: 100 }
+  higher = if two.is_above(one) { two } else { one }
+  highest = if three.is_above(higher) { three } else { higher }
+  proof amounts_are_ordered(three, higher, one)
+  proof amounts_are_ordered(three, higher, two)
+  proof highest_breaks_even(entry, one, two, three, highest)
   highest
+}
+
+// What a viewing is expected to add, less its fee, with that amount in hand. It's in cents, times
+// the amount's denominator.
+spec fn surplus(entry: Listing, in_hand: Cutoff) -> Int {
+  Odds { poor, fair, great } = entry.odds
+  Cutoff { cents, percent } = in_hand
+  poor.percent * max(poor.value * percent - cents, 0)
+    + fair.percent * max(fair.value * percent - cents, 0)
+    + great.percent * max(great.value * percent - cents, 0)
+    - 100 * entry.fee * percent
+}
+
+// This has the sign of the difference between the two amounts.
+spec fn lead(one: Cutoff, other: Cutoff) -> Int {
+  one.cents * other.percent - other.cents * one.percent
 }
 
 // The first viewing is always worth its fee, since a house can't be booked unseen.
@@ -56,23 +88,49 @@ pub fn advise(known: Knowledge) -> Move {
       and if known.best() is some(best) { pays_off(known.listings[house], known.value_of(best)) }
   }
 
+  // **Highest cutoff first,** and the earlier house in a tie.
+  claim if result is :view(house) {
+    every other in 0..known.listings.size {
+      if other != house and not known.has_viewed(other) {
+        comes_first(known.listings, house, other)
+      }
+    }
+  }
+
   var choice: Size? = none
   for house in 0..known.listings.size {
     invariant if choice is none {
       every passed in 0..house { not is_worth_viewing(known, passed) }
     }
 
+    invariant if choice is some(leader) {
+      leader < house and is_worth_viewing(known, leader) and every passed in 0..house {
+        if passed != leader and is_worth_viewing(known, passed) {
+          comes_first(known.listings, leader, passed)
+        }
+      }
+    }
+
     if is_worth_viewing(known, house) {
       if choice is some(leader)
-          and cutoff(known.listings[leader]) >= cutoff(known.listings[house]) {
+          and not cutoff(known.listings[house]).is_above(cutoff(known.listings[leader])) {
+        prove comes_first(known.listings, leader, house)
         continue
       }
 
+      proof if choice is some(leader) { overtakes(known.listings, house, leader) }
       choice = house
     }
   }
 
-  if choice is some(house) { return :view(house) }
+  if choice is some(house) {
+    proof if known.best() is some(best) {
+      worthwhile_comes_first(known.listings, house, known.value_of(best))
+    }
+
+    return :view(house)
+  }
+
   :book((known.best() else panic("with nothing viewed, every house is worth viewing")).house)
 }
 
@@ -85,6 +143,12 @@ spec fn pays_off(entry: Listing, best: Int) -> Bool {
       + great.percent * max(great.value, best)
       - 100 * entry.fee
     > 100 * best
+}
+
+spec fn comes_first(listings: [Listing], one: Size, other: Size) -> Bool {
+  opaque
+  ahead = lead(cutoff(listings[one]), cutoff(listings[other]))
+  ahead > 0 or (ahead == 0 and one < other)
 }
 
 // Returns the expert's own search of the same houses, from the start.

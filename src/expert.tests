@@ -8,9 +8,9 @@ const steady = offer(20, (650, 20), (700, 60), (750, 20))
 const long_shot = offer(40, (100, 60), (400, 20), (1500, 20))
 
 test "a cutoff is where a viewing breaks even" {
-  expect cutoff(long_shot) == 1300.0  // 20% of $200 is the $40 fee
-  expect cutoff(steady) == 687.5      // 60% of $12.50 and 20% of $62.50 make $20
-  expect cutoff(certain(80, 50)) == -30.0
+  expect cutoff(long_shot).dollars() == 1300.0  // 20% of $200 is the $40 fee
+  expect cutoff(steady).dollars() == 687.5      // 60% of $12.50 and 20% of $62.50 make $20
+  expect cutoff(certain(80, 50)).dollars() == -30.0
 }
 
 test "it tries a long shot before a house with a better average" {
@@ -19,6 +19,16 @@ test "it tries a long shot before a house with a better average" {
   (grade, expected) = each((Grade.great, Move.book(1)), (:fair, :view(0)))
   known.learn(Viewing { house: 1, grade })
   expect advise(known) == expected
+}
+
+test "it takes the earlier house when cutoffs tie, even if their odds differ" {
+  sure = certain(20, 1320)
+  expect cutoff(sure).dollars() == cutoff(long_shot).dollars()
+  (first, second) = each((sure, long_shot), (long_shot, sure), (long_shot, long_shot))
+  var known = Knowledge.new([steady, first, second])
+  expect advise(known) == :view(1)
+  known.learn(Viewing { house: 0, grade: :fair })
+  expect advise(known) == :view(1)
 }
 
 test "it stops when a viewing would only break even" {

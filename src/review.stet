@@ -96,7 +96,7 @@ fn outlook(known: Knowledge) -> F64 {
     if known.viewing_of(house) is some(viewing) {
       chances.push(Chance { house, value: F64(known.value_of(viewing)), percent: 100 })
     } else {
-      cap = expert.cutoff(entry)
+      cap = expert.cutoff(entry).dollars()
       for grade in Grade.all {
         outcome = entry.odds.outcome(grade)
         chances.push(Chance {
