@@ -1,4 +1,6 @@
 import random
+import ./catalog { Week }
+import ./family
 import ./listing { Listing }
 import ./model
 import ./samples { certain, offer, small_catalog }
@@ -88,4 +90,53 @@ test "par, each loss and the luck match a player who tries everything" (seed: u6
 
 test "they match with extreme listings too" (first: Listing, others: List<Listing>, seed: u64) {
   expect_model_agrees([first] + others.first_items(3), seed)
+}
+
+test "the planner is as good as the player who tries everything" (seed: u64) {
+  listings = small_catalog(seed)
+  expect (model.follow(model.plan(listings), none) - model.best_play(listings, none)).abs() < 1e-6
+}
+
+// Returns what the planner expects if it has to view `order[at]` first.
+fn jumping_to(order: [Listing], at: Size, best: Int?) -> F64 {
+  var rest = copy order
+  first = rest.remove(at)
+  model.follow([first] + rest, best)
+}
+
+test "on forty houses, par and each loss match the planner, and no other viewing beats it" {
+  seed = each(0..30)
+  var rng = random.stream(seed, 1)
+  listings = catalog.generate(family.cast[seed % 10], Week.all[seed % 3], edit rng)
+  viewed = rng.sample(List.filled_by(40, at => Size(at)), if seed == 0 { 40 } else { 1 + seed % 6 })
+  booked = viewed[rng.below(viewed.size)]
+  review = review_of(listings, viewed, booked, u64(seed))
+  var unseen = model.plan(listings), best: Int? = none
+  expect is_rounded(review.ledger.par, model.follow(unseen, none))
+
+  for turn, step in review.steps {
+    stopping = if best is some(value) { F64(value) } else { -F64.infinity() }
+    top = max(stopping, model.follow(unseen, best))
+    for at in 0..unseen.size { expect jumping_to(unseen, at, best) <= top + 1e-6 }
+
+    house = viewed.get(turn) else booked
+    found = review.known.value_of(review.known.viewing_of(house) else panic("unseen"))
+    if unseen.find(listings[house]) is some(at) {
+      expect step.move == :view(house) and is_rounded(step.loss, top - jumping_to(unseen, at, best))
+      _ = unseen.remove(at)
+      best = max(best else found, found)
+    } else {
+      expect step.move == :book(house) and is_rounded(step.loss, top - F64(found))
+    }
+  }
+
+  var search = Search.new(listings, edit rng)
+  expect Review.of(expert.play(search))?.ledger.loss == 0
+}
+
+test "a slip of under 50 cents is sound, and one of over 50 cents loses a dollar" {
+  // With $1,000 in hand, the second viewing gains 49 or 51 cents, for no fee.
+  (percent, loss) = each((49, 0), (51, 1))
+  slim = offer(0, (0, 99 - percent), (0, 1), (1001, percent))
+  expect losses(review_of([certain(0, 1000), slim], [0], 0)) == [0, loss]
 }
