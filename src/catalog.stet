@@ -44,8 +44,14 @@ pub table Week | title: Str    | lowest_fee: Int | highest_fee: Int {
 }
 
 pub fn generate(guests: Family, week: Week, edit rng: Rng) -> List<Listing> {
+  claim every entry in result { week.lowest_fee <= entry.fee <= week.highest_fee }
+  claim result.size == 40 and result.count(entry => guests.missed_needs(entry.house) == 0) >= 6
+
   var listings = List<Listing>()
   for at, word in rng.sample(first_words, size) {
+    invariant listings.count(entry => guests.missed_needs(entry.house) == 0)
+      >= min(at, suitable_houses)
+
     var house = make_house(word, edit rng)
     while at < suitable_houses and guests.missed_needs(house) > 0 {
       house = make_house(word, edit rng)

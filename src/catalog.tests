@@ -30,6 +30,22 @@ test "every family has several houses that meet its needs" (seed: u64) {
   expect catalog_for(seed).count(entry => guests_for(seed).missed_needs(entry.house) == 0) >= 6
 }
 
+test "a listing's figures are already for the family" (seed: u64) {
+  guests = guests_for(seed)
+  for entry in catalog_for(seed) {
+    House { sleeps, features, kind, .. } = entry.house
+    missed = guests.needs.count(need => not features.has(need)) + Int(sleeps < guests.party)
+    bonus = 70 * guests.wishes.count(wish => features.has(wish))
+    values = [entry.odds.poor.value, entry.odds.fair.value, entry.odds.great.value]
+    percents = [shape(kind).poor, shape(kind).fair, shape(kind).great]
+    expect List.filled_by(101, at => 650 + at).any(usual => {
+      var worth = usual + bonus
+      for _ in 0..missed { worth = worth * 2 / 3 }
+      [0, 1, 2].all(at => values[at] == worth * percents[at] / 100 / 10 * 10)
+    })
+  }
+}
+
 const trials = 100
 
 fn trial(seed: Int) -> Search {

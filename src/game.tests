@@ -45,6 +45,34 @@ test "a seed gives the same season however it's played" {
   expect hasty.totals().1 == thorough.totals().1
 }
 
+test "fees rise to high season and fall again, and each catalog is for the family that's shown" {
+  (number, title, lowest, highest) = each(
+    (0, "low", 10, 70),
+    (1, "mid", 15, 100),
+    (2, "high", 30, 130),
+    (3, "high", 30, 130),
+    (4, "mid", 15, 100),
+    (5, "low", 10, 70),
+  )
+
+  var fees = List<Int>()
+  for seed in 0..10 {
+    var player = Player.new(u64(seed))
+    expect player.press("vb\rn".repeat(number))
+      .contains("Family {number + 1} of 6 · {title} season")
+    (guests, listings) = (player.state.round.guests, player.state.round.search.known.listings)
+    expect listings.count(entry => guests.missed_needs(entry.house) == 0) >= 6
+    for entry in listings {
+      fees.push(entry.fee)
+
+      // A great house is worth at least $780 unless it misses a need.
+      if guests.missed_needs(entry.house) == 0 { expect entry.odds.great.value >= 780 }
+    }
+  }
+
+  expect fees.min() == lowest and fees.max() == highest
+}
+
 // Returns the last screen of a season with this much loss and luck in all.
 fn season_summary(loss: Size, luck: Int) -> Text {
   even = Ledger { par: 900, score: 900 }

@@ -7,6 +7,7 @@ import ./house { Feature }
 import ./listing { Odds }
 import ./player { Player, down, escape, right, words_of }
 import ./search { Search }
+import ./shortlist { Filter, Shortlist }
 
 test "each row shows a house's fee and all of its odds" {
   var player = Player.new(1)
@@ -92,6 +93,36 @@ test "a filter's key narrows the list, and v views the house that's then at the 
     == listings.find_where(entry => entry.house.features.has(feature))
 }
 
+test "r, u, f, c and o do what the help says" {
+  var player = Player.new(1)
+  expect player.state.round.guests.needs == [:level]
+  (keys, filters, order): (Text, List<Filter>, Text) = each(
+    ("r", [:room], "name"),
+    ("u", [:upside], "name"),
+    ("pf", [:room, :has(:level)], "name"),
+    ("ofuc", [], "average"),
+    ("oo", [], "best case"),
+    ("ooo", [], "fee"),
+  )
+
+  expect player.press(keys).contains("by {order}\n")
+  expect player.state.round.shortlist.filters == Set.of(filters)
+}
+
+test "filters, the order and the highlight start afresh for each family" {
+  var player = Player.new(1)
+  screen = player.press("uoo{down}{down}vb\rn")
+  expect screen.contains("Family 2 of 6") and screen.contains("40 of 40")
+  expect player.state.round.shortlist == Shortlist.new()
+  expect player.selected_row().contains(player.state.round.search.known.listings[0].house.name)
+}
+
+test "a house that misses a need may be booked" {
+  var player = Player.new(1)
+  expect player.press("v").contains("Misses 1 need")
+  expect player.press("b\r").contains("have their keys")
+}
+
 test "there's nothing to view when the filters leave no house" {
   var seed: u64 = 1
   while Game.new(seed).round.search.known.listings.any(entry => entry.house.features.size == 5) {
@@ -151,6 +182,14 @@ test "a season can be played to its end, and another begun" {
   screen = player.press("nn")
   expect screen.contains("Your rank") and last_figure(screen, "You  ") == money(total)
   expect player.press("p").contains("Family 1 of 6") and player.state.seed == 2
+}
+
+test "another season has the next seed's houses, and 0 follows the largest" {
+  (seed, next) = each((u64(7), u64(8)), (u64.max_value(), u64(0)))
+  var player = Player.new(seed)
+  expect player.press("vb\rn".repeat(6)).contains("--seed {seed}")
+  expect player.press("p").contains("You $0  Expert $0")
+  expect player.state.seed == next and player.state.round.search == Game.new(next).round.search
 }
 
 test "the help fits the screen, and no key pays for a viewing behind it" {
@@ -254,16 +293,29 @@ fn Player.expect_fair(edit self, event: tui.Event) {
   }
 }
 
-test "on no screen does a key change a house, undo a move, or charge a fee unless it views one" {
-  scene =
-    each("", "?", "rdlpswu", "v{down}v{down}", "v{down}vb", "vb\r", "vb\rn", "vb\rn".repeat(6))
-  var start = Player.new(1)
-  _ = start.press(scene)
+// The keys that lead to each kind of screen.
+const scenes: List<Text> = [
+  "",
+  "?",
+  "rdlpswu",
+  "v{down}v{down}",
+  "v{down}vb",
+  "vb\r",
+  "vb\rn",
+  "vb\rn".repeat(6),
+]
 
-  // A screen could also take a key without listing it.
-  var events = start.events()
+// A screen could take a key without listing it, so this adds every character.
+fn Player.events_and_characters(edit self) -> List<tui.Event> {
+  var events = @events()
   for byte in u8(32)..127 { events.push_unique(:key(:char(Char(byte)), :plain)) }
-  for event in events {
+  events
+}
+
+test "on no screen does a key change a house, undo a move, or charge a fee unless it views one" {
+  var start = Player.new(1)
+  _ = start.press(each(scenes))
+  for event in start.events_and_characters() {
     var player = copy start
     player.expect_fair(event)
   }
@@ -274,5 +326,19 @@ test "nor does any run of keys and clicks" (seed: u64) {
   var player = Player.new(seed), rng = random.new(seed)
   for _ in 0..60 {
     player.expect_fair(rng.choice(player.events()) else panic("no key works"))
+  }
+}
+
+test "in a small window, only quitting works, and the game then goes on from where it was" {
+  var start = Player.new(1)
+  screen = start.press(each(scenes))
+  size = each((79, 24), (80, 23))
+  for event in start.events_and_characters() {
+    var player = copy start
+    player.session.resize(size)
+    expect player.send(event).text().contains("Make the window")
+    expect player.session.has_quit() == (event == :key(:char('q'), :plain))
+    player.session.resize((80, 24))
+    if not player.session.has_quit() { expect player.press("") == screen }
   }
 }
