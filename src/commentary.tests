@@ -45,6 +45,16 @@ test "each kind of mistake" {
   expect comment(1400, [0, 2], 2, 2) == "The right time to stop, but Safe was worth $1,200 more."
 }
 
+test "what's in hand is the best value seen, whatever has been paid" {
+  expect comment(1400, [2, 0], 0, 2)
+    == "Sound. With $1,400 in hand, there was nothing to gain by looking on."
+  expect comment(710, [2, 0, 1], 0, 2).contains("With $710 in hand, it would add $118.50")
+}
+
+test "either of two houses that tie is the best one seen" {
+  expect comment(200, [0, 2], each(0, 2), 2).starts_with("Stopped too soon, which loses $")
+}
+
 test verdict {
   0, 0     => "Flawless judgment, ordinary luck."
   1, 50    => "Good judgment, ordinary luck."

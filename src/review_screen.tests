@@ -60,3 +60,15 @@ test "a player who makes the expert's moves is flawless, however they turn out" 
   expect shown_rows(screen, 0).all(row => row.ends_with(" sound"))
   expect lines[21].trim_prefix("You") == lines[22].trim_prefix("The expert")
 }
+
+test "luck is green when it's good and red when it's bad, and so is judgment" {
+  var player = Player.new(u64(each(1..=8)))
+  _ = if each(true, false) { player.copy_expert() } else { player.press("v{down}vb\r") }
+  ledger = player.state.round.debrief?.player.ledger else panic("there's no debrief")
+
+  // Figures of one color share a run.
+  colors =
+    player.frame().runs()[21].flat_map(run => List.filled(run.text.count("$"), run.style.color))
+  expect colors[1] == if ledger.loss == 0 { :green } else { :red }
+  expect colors[2] == if ledger.luck() >= 0 { :green } else { :red }
+}

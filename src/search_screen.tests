@@ -1,6 +1,7 @@
 // These tests read the figures that a player decides by off the screen. They work out what to
 // expect from the listings and the viewings alone, with none of the screens' helpers.
 import random
+import extra/tui
 import ./findings { finding }
 import ./knowledge { Viewing }
 import ./listing { Odds, Outcome }
@@ -158,4 +159,11 @@ test "the booking dialog shows each house's worth, and the score that booking it
     expect player.state.round.search.booked == viewing
     _ = start.press(down)
   }
+}
+
+test "a great outcome is green, a fair one yellow and a poor one red" {
+  (line, color) = each((18, tui.Color.green), (19, :yellow), (20, :red))
+  var player = Player.new(1)
+  expect player.frame().runs()[line].first_where(run => run.text.contains("$"))?.style.color
+    == color
 }

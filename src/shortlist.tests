@@ -47,6 +47,11 @@ test "upside hides unseen houses that could at best tie" {
   expect shown_after([:upside], known) == [0, 1, 3]
 }
 
+test "a house's average is that of its hundred rolls" (entry: Listing) {
+  values = List.filled_by(100, roll => entry.odds.outcome(entry.odds.grade_for(roll)).value)
+  expect entry.odds.average_cents() == values.sum()
+}
+
 test "the order goes round: average, best case, fee and name" {
   var shortlist = Shortlist.new()
   for expected in [[1, 3, 2, 0], [0, 3, 1, 2], [2, 1, 3, 0], [0, 1, 2, 3]] {

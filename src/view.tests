@@ -105,7 +105,8 @@ test "r, u, f, c and o do what the help says" {
     ("ooo", [], "fee"),
   )
 
-  expect player.press(keys).contains("by {order}\n")
+  screen = player.press(keys)
+  expect screen.contains("by {order}\n") and screen.count("●") == filters.size
   expect player.state.round.shortlist.filters == Set.of(filters)
 }
 
