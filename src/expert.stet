@@ -114,7 +114,6 @@ pub fn advise(known: Knowledge) -> Move {
     if is_worth_viewing(known, house) {
       if choice is some(leader)
           and not cutoff(known.listings[house]).is_above(cutoff(known.listings[leader])) {
-        prove comes_first(known.listings, leader, house)
         continue
       }
 

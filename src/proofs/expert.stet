@@ -40,19 +40,11 @@ proof fn surplus_is_greatest_lead(
   (low, middle, high) =
     (poor.value * percent - cents, fair.value * percent - cents, great.value * percent - cents)
   prove low <= middle <= high
+
+  // Each candidate's lead adds one more outcome's excess, which helps only if that's above zero.
   prove lead(one, in_hand) == great.percent * high - 100 * entry.fee * percent
   prove lead(two, in_hand) == lead(one, in_hand) + fair.percent * middle
   prove lead(three, in_hand) == lead(two, in_hand) + poor.percent * low
-  weighted_excess(poor.percent, low)
-  weighted_excess(fair.percent, middle)
-  weighted_excess(great.percent, high)
-}
-
-proof fn weighted_excess(weight: Int, amount: Int) {
-  require weight > 0
-
-  claim weight * max(amount, 0) == max(weight * amount, 0)
-  claim (weight * amount > 0) == (amount > 0)
 }
 
 proof fn highest_breaks_even(
@@ -72,17 +64,13 @@ proof fn highest_breaks_even(
   } by {
     in_hand = Cutoff { cents: best, percent: 1 }
     surplus_is_greatest_lead(entry, one, two, three, in_hand)
-    pays_off_is_surplus(entry, best)
     amounts_are_ordered(highest, one, in_hand)
     amounts_are_ordered(highest, two, in_hand)
     amounts_are_ordered(highest, three, in_hand)
   }
 
+  // No candidate leads the highest, and one equals it, so the greatest lead is 0.
   surplus_is_greatest_lead(entry, one, two, three, highest)
-}
-
-proof fn pays_off_is_surplus(entry: Listing, best: Dollars) {
-  claim pays_off(entry, best) == (surplus(entry, Cutoff { cents: best, percent: 1 }) > 0)
 }
 
 proof fn overtakes(listings: [Listing], house: Size, leader: Size) {
@@ -105,8 +93,6 @@ proof fn worthwhile_comes_first(listings: [Listing], house: Size, best: Dollars)
     pays_off(listings[other], best) or comes_first(listings, house, other)
   } by {
     in_hand = Cutoff { cents: best, percent: 1 }
-    prove lead(cutoff(listings[house]), in_hand) > 0
-    prove pays_off(listings[other], best) or lead(in_hand, cutoff(listings[other])) >= 0
     amounts_are_ordered(cutoff(listings[house]), in_hand, cutoff(listings[other]))
   }
 }
