@@ -29,7 +29,9 @@
 - Par and each move's loss are rounded to whole dollars, so a slip of under 50 cents counts as
   sound. Luck takes up the rounding, so that the three always add up to the score.
 - Judgment is called flawless at a loss of $0 a family, good up to $30, shaky up to $100 and poor
-  beyond that. Luck is ordinary within $50 a family. The season's rank depends on judgment alone.
+  beyond that. Luck is ordinary within $50 a family. The season's rank depends on judgment alone, with
+  the same steps and one more at $200. A season that's over a limit by any amount counts as over it.
 - Filters and the order start afresh for each family.
+- While the booking dialog is open, Esc has to close it before `q`, `?` or a filter works.
 - Another season uses the next seed, and the largest seed is followed by 0.
 - In a window that's too small, the game pauses and only quitting works.

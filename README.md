@@ -34,22 +34,49 @@ It needs a terminal of at least 80 columns by 24 rows, and saves nothing.
 
 ## What's proved
 
-- Viewing and booking never change a house's quality or its listing, and a viewing shows the truth.
-- Of the hundred rolls that can decide a house, each outcome gets exactly as many as its odds say.
-  That each house gets a fair roll of its own is only tested.
-- A search's score is exactly the booked house's true value minus the fees of the houses that were
-  viewed, and no house is charged twice. The season's total and the figures on the screen are only
-  tested.
-- The expert searches the same houses from scratch, and each of its moves is decided by the listings
-  and the viewings that it has paid for by then, and nothing else.
-- After its first viewing, the expert pays only for one that's expected to gain more than its fee.
-  It stops only when there's none left, and books the best house that it saw.
+The proofs are about the rules behind the screens, and about calls that finish. That the game never
+crashes or hangs is only tested.
+
+- **Fixed quality.** Viewing and booking never change a house's quality or its listing, and never
+  undo a viewing. A viewing shows the truth. The compiler lets nothing but a round change its own
+  search. That no screen swaps in another round or season is only tested.
+- **Honest odds.** A house is decided by one roll and its own listing's odds. Of the hundred possible
+  rolls, each outcome gets exactly as many as those odds say. That the rolls are fair is only tested.
+- **Exact score.** A search's score is exactly the booked house's true value minus the fees of the
+  houses that were viewed, and no house is charged twice. The debrief has that score. The season's
+  totals count each housed family once, for the player and for the expert.
+- **No hints.** A round starts with nothing viewed and no filter or highlight chosen, and holds the
+  expert's search only once a house is booked. What the screens give away is only tested.
+- **No peeking.** The expert searches the same houses from scratch, and each of its moves is decided
+  by the listings and the viewings that it has paid for by then, and nothing else.
+- **The expert's rule.** A cutoff is exactly the amount in hand at which a viewing breaks even. The
+  expert views the unseen house with the highest cutoff, and the earlier one in a tie. After its
+  first viewing, it pays only for one that's expected to gain more than its fee. It stops only when
+  there's none left, and books the best house that it saw.
+- **No hindsight.** Par depends only on the listings, and a move's loss only on those, the move and
+  the viewings before it. Par, judgment and luck add up to the score. That par and the losses are the
+  right amounts is only tested.
+- **The catalog** has forty houses, with fees in their week's range, and at least six that miss none
+  of the family's needs. The ranges themselves, and how missed needs are counted, are only tested.
 
 ## What's only tested
 
 - That no way of searching beats the expert on average, and that par, judgment and luck are right.
-  They're compared with a slow player that tries every possible search, on catalogs of up to five
-  houses.
-- That filters are free, and that the search screen gives away nothing about an unseen house.
+  On up to five houses, they're compared with a slow player that tries every possible search. On
+  forty, par and each loss are compared with a separate planner, which no other next viewing beats.
+- That the rolls are fair. In 200 real seasons, houses turn out as their odds say, whatever their
+  position, fee or description. In 30, no house's result goes with that of another in its catalog,
+  or with the one in its place in the next twelve catalogs.
+- That filters are free, and that no key or click changes a house or undoes a move.
+- That before a booking no screen gives away an unseen house, including the help and the booking
+  dialog. Games are replayed in worlds where every unseen house is different.
+- The figures on the screens: the table, the house panel, the booking dialog, the debrief and its
+  explanations, the title bar, and the season's totals, verdict and rank.
+- The smaller rules in NOTES.md, apart from what's proved above.
 - That the catalogs reward judgment: simple habits that ignore the fees lose over $100 a family.
-- The screens and keys, including a whole season in the built program with every house viewed.
+- A whole season in the built program, with every house viewed.
+
+## What's checked as it runs
+
+That a listing's odds add up to 100%, that its values are in order, and that amounts are in range.
+Wherever the compiler can't prove one of those, the program checks it and panics rather than show it.
