@@ -1,7 +1,7 @@
 // These tests read judgment and luck off the screen. review.tests checks how they're worked out.
 import random
 import ./expert
-import ./player { Player, dollars, down, ledger_words, lines_of }
+import ./player { Player, dollars, down, home, ledger_words, lines_of }
 
 // Returns the rows that a search's table should have.
 fn expected_rows(reviewed: Review) -> List<Text> {
@@ -59,6 +59,16 @@ test "a player who makes the expert's moves is flawless, however they turn out" 
   expect shown_rows(screen, 0) == shown_rows(screen, 1)
   expect shown_rows(screen, 0).all(row => row.ends_with(" sound"))
   expect lines[21].trim_prefix("You") == lines[22].trim_prefix("The expert")
+}
+
+test "a slip of exactly 50 cents isn't called flawless" {
+  // Wren Loft's $10 fee buys a 10% chance of $100 over its cutoff. But the expert would have tried
+  // Anchor House first, which 5% of the time is better still. The other moves are the expert's.
+  var player = Player.new(11)
+  for house in [39, 1, 30, 14, 20, 31] { _ = player.press("{home}{down.repeat(house)}v") }
+  screen = player.press("b\r")
+  expect shown_rows(screen, 0)[0] == "Wren Loft $10 $420 -$1"
+  expect lines_of(screen)[1].starts_with("Good judgment")
 }
 
 test "luck is green when it's good and red when it's bad, and so is judgment" {
