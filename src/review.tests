@@ -51,7 +51,11 @@ test "the expert makes no mistakes" (seed: u64) {
   expect review.ledger.loss == 0
 }
 
-fn is_rounded(dollars: Int, exact: F64) -> Bool { (F64(dollars) - exact).abs() <= 0.500001 }
+// A half goes away from zero. The model's floats can land just short of one, so they're nudged by
+// more than their error, and less than the step between any two results of a small catalog.
+fn is_rounded(dollars: Int, modeled: F64) -> Bool {
+  F64(dollars) == (modeled + if modeled < 0.0 { -1e-9 } else { 1e-9 }).round()
+}
 
 // Plays at random, and checks every figure of the review against the model.
 fn expect_model_agrees(listings: [Listing], seed: u64) {
@@ -90,6 +94,12 @@ test "par, each loss and the luck match a player who tries everything" (seed: u6
 
 test "they match with extreme listings too" (first: Listing, others: List<Listing>, seed: u64) {
   expect_model_agrees([first] + others.first_items(3), seed)
+}
+
+test "they match on a few real houses, whose amounts often end in 50 cents" (seed: u64) {
+  var rng = random.new(seed)
+  listings = catalog.generate(family.cast[seed % 10], Week.all[seed % 3], edit rng)
+  expect_model_agrees(rng.sample(listings, rng.between(1, 4)), seed)
 }
 
 test "the planner is as good as the player who tries everything" (seed: u64) {
@@ -134,9 +144,9 @@ test "on forty houses, par and each loss match the planner, and no other viewing
   expect Review.of(expert.play(search))?.ledger.loss == 0
 }
 
-test "a slip of under 50 cents is sound, and one of over 50 cents loses a dollar" {
-  // With $1,000 in hand, the second viewing gains 49 or 51 cents, for no fee.
-  (percent, loss) = each((49, 0), (51, 1))
+test "a slip of under 50 cents is sound, and one of 50 cents or more loses a dollar" {
+  // With $1,000 in hand, the second viewing gains that many cents, for no fee.
+  (percent, loss) = each((49, 0), (50, 1), (51, 1))
   slim = offer(0, (0, 99 - percent), (0, 1), (1001, percent))
   expect losses(review_of([certain(0, 1000), slim], [0], 0)) == [0, loss]
 }
