@@ -26,8 +26,9 @@
   to $130 for the two in high season.
 - The expert views houses in order of their cutoffs, highest first, and takes the earlier one in the
   catalog in a tie. It doesn't pay for a viewing that would only break even.
-- Par and each move's loss are rounded to whole dollars, so a slip of under 50 cents counts as
-  sound. Luck takes up the rounding, so that the three always add up to the score.
+- Par and each move's loss are rounded to whole dollars, and exactly 50 cents is rounded up. So a
+  slip of under 50 cents counts as sound. Luck takes up the rounding, so that the three always add up
+  to the score.
 - Judgment is called flawless at a loss of $0 a family, good up to $30, shaky up to $100 and poor
   beyond that. Luck is ordinary within $50 a family. The season's rank depends on judgment alone, with
   the same steps and one more at $200. A season that's over a limit by any amount counts as over it.

@@ -100,7 +100,7 @@ fn appraisal(known: Knowledge, house: Size) -> Text {
 fn name(known: Knowledge, house: Size) -> Text { known.listings[house].house.name }
 
 fn cutoff(known: Knowledge, house: Size) -> Text {
-  money(review.whole_dollars(expert.cutoff(known.listings[house]).dollars()))
+  money(expert.cutoff(known.listings[house]).amount().whole_dollars())
 }
 
 fn in_hand(known: Knowledge) -> Text {

@@ -3,6 +3,7 @@
 // soon as no viewing is expected to gain more than its fee.
 part proofs/expert
 
+import ./amount { Amount }
 import ./knowledge { Knowledge }
 import ./listing { Dollars, Listing, Odds, Outcome, Percent }
 import ./search { Search }
@@ -22,9 +23,11 @@ fn excess_cents(outcome: Outcome, best: Dollars) -> Int {
 // An amount of `cents / percent` dollars. It's kept as a fraction so that comparisons are exact.
 pub data Cutoff { cents: Int, percent: Percent }
 
-pub fn Cutoff.dollars(self) -> F64 { F64(@cents) / F64(@percent) }
+pub fn Cutoff.amount(self) -> Amount { Amount(@cents, @percent) }
 
-fn Cutoff.is_above(self, other: Cutoff) -> Bool { @cents * other.percent > other.cents * @percent }
+pub fn Cutoff.is_above(self, other: Cutoff) -> Bool {
+  @cents * other.percent > other.cents * @percent
+}
 
 // Returns the best value so far at which viewing this house would just break even. A viewing pays
 // for itself below that. Only the outcomes above the cutoff count toward it, so this solves for

@@ -7,6 +7,8 @@ import ./samples { certain, offer, small_catalog }
 const steady = offer(20, (650, 20), (700, 60), (750, 20))
 const long_shot = offer(40, (100, 60), (400, 20), (1500, 20))
 
+fn Cutoff.dollars(self) -> F64 { F64(@cents) / F64(@percent) }
+
 test "a cutoff is where a viewing breaks even" {
   expect cutoff(long_shot).dollars() == 1300.0  // 20% of $200 is the $40 fee
   expect cutoff(steady).dollars() == 687.5      // 60% of $12.50 and 20% of $62.50 make $20

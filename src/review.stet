@@ -3,9 +3,10 @@
 // Par is what the best play scores on average, before anything is seen. Each move is judged on what
 // was known when it was made, by how much it lowered the score that the best play could still
 // expect. Whatever else moved the score away from par was luck.
-import ./expert { Move }
+import ./amount { Amount }
+import ./expert { Cutoff, Move }
 import ./knowledge { Knowledge, Viewing }
-import ./listing { Grade }
+import ./listing { Dollars, Grade, Percent }
 import ./search { Search }
 
 // `loss` is in whole dollars, and is 0 for any move that's as good as the expert's would have been.
@@ -41,7 +42,7 @@ pub fn Review.of(search: Search) -> Review? {
   // **Luck is never judgment.** Par comes from the listings alone, and each move is judged on the
   // viewings that came before it.
   claim if result is some(review) and search.booked is some(chosen) {
-    review.ledger.par == whole_dollars(outlook(search.known.after(0)))
+    review.ledger.par == outlook(search.known.after(0)).whole_dollars()
       and review.steps.size == search.known.viewings.size + 1
       and review.steps.last() == judge(search.known, :book(chosen.house))
       and every at, viewing in search.known.viewings {
@@ -56,7 +57,7 @@ pub fn Review.of(search: Search) -> Review? {
   for at, viewing in known.viewings { steps.push(judge(known.after(at), :view(viewing.house))) }
   steps.push(judge(known, :book(booked.house)))
 
-  par = whole_dollars(outlook(known.after(0)))
+  par = outlook(known.after(0)).whole_dollars()
   Review { known, steps, ledger: Ledger { par, loss: steps.sum(step => step.loss), score } }
 }
 
@@ -64,44 +65,49 @@ pub fn Review.of(search: Search) -> Review? {
 fn judge(known: Knowledge, move: Move) -> Step {
   expected = match move {
     :view(house) => outlook_of_viewing(known, house)
-    :book(house) => F64(known.value_of(known.viewing_of(house) else panic("it was booked unseen")))
+    :book(house) =>
+      Amount(known.value_of(known.viewing_of(house) else panic("it was booked unseen")))
   }
 
-  Step { move, loss: whole_dollars(outlook(known) - expected) }
+  Step { move, loss: outlook(known).minus(expected).whole_dollars() }
 }
 
-fn outlook_of_viewing(known: Knowledge, house: Size) -> F64 {
+fn outlook_of_viewing(known: Knowledge, house: Size) -> Amount {
   entry = known.listings[house]
-  var expected = -F64(entry.fee)
+  var expected = Amount(-entry.fee)
   for grade in Grade.all {
     var next = copy known
 
     // allow(slow-guard): the outlook below costs far more than checking that the house is new.
     next.learn(Viewing { house, grade })
-    expected += F64(entry.odds.outcome(grade).percent) / 100.0 * outlook(next)
+    expected = expected.plus(outlook(next).times(entry.odds.outcome(grade).percent, 100))
   }
 
   expected
 }
 
 // One way that a house could turn out.
-data Chance { house: Size, value: F64, percent: Int }
+data Chance { house: Size, value: Cutoff, percent: Percent }
+
+// A value has a cutoff's form here, so that the two can be compared.
+fn as_cutoff(value: Dollars) -> Cutoff { Cutoff { cents: value, percent: 1 } }
 
 // Returns what the best play can expect from here: the value booked, less the fees still to be
 // paid. That equals the average of the highest value among the houses, if each unseen house's
 // values are capped at its cutoff and no fees are charged (Kleinberg, Waggoner and Weyl, 2016).
-fn outlook(known: Knowledge) -> F64 {
+fn outlook(known: Knowledge) -> Amount {
   var chances = List<Chance>()
   for house, entry in known.listings {
     if known.viewing_of(house) is some(viewing) {
-      chances.push(Chance { house, value: F64(known.value_of(viewing)), percent: 100 })
+      chances.push(Chance { house, value: as_cutoff(known.value_of(viewing)), percent: 100 })
     } else {
-      cap = expert.cutoff(entry).dollars()
+      cap = expert.cutoff(entry)
       for grade in Grade.all {
         outcome = entry.odds.outcome(grade)
+        value = as_cutoff(outcome.value)
         chances.push(Chance {
           house,
-          value: min(F64(outcome.value), cap),
+          value: if value.is_above(cap) { cap } else { value },
           percent: outcome.percent,
         })
       }
@@ -111,20 +117,26 @@ fn outlook(known: Knowledge) -> F64 {
   average_highest(chances, known.listings.size)
 }
 
-// Goes down through the values. One is the highest if its house turns out that way, and no other
-// house has turned out in a way that came earlier.
-fn average_highest(chances: [Chance], houses: Size) -> F64 {
-  var percent_left = List.filled(houses, 100), none_higher = 1.0, average = 0.0
-  for chance in chances.sorted_by(each => -each.value) {
-    is_highest = none_higher * F64(chance.percent) / F64(percent_left[chance.house])
-    average += is_highest * chance.value
-    none_higher -= is_highest
-    percent_left[chance.house] -= chance.percent
+// Goes up through the values, keeping the average of the highest among those so far, given that no
+// house turns out better than them. Each new value is then the highest if its house turns out that
+// way, and otherwise the average is what it was.
+fn average_highest(take chances: List<Chance>, houses: Size) -> Amount {
+  var rising = chances, percent_below = List.filled(houses, 0), average = Amount(0)
+  rising.sort_with((one, other) => other.value.is_above(one.value))
+  for chance in rising {
+    below = percent_below[chance.house]
+    so_far = below + chance.percent
+    value = chance.value.amount()
+
+    // A house's worst outcome leaves nothing of the old average, whose digits would only slow this.
+    average = if below == 0 {
+      value
+    } else {
+      value.times(chance.percent, so_far).plus(average.times(below, so_far))
+    }
+
+    percent_below[chance.house] = so_far
   }
 
   average
-}
-
-pub fn whole_dollars(amount: F64) -> Int {
-  amount.round().to_int() else panic("averages and cutoffs are finite")
 }
