@@ -43,6 +43,15 @@ pub fn Round.new(guests: Family, week: Week, edit rng: Rng) -> Round {
   // It starts with nothing seen, and with no filter or highlight that could hint at a house.
   claim result.search.known.viewings.is_empty() and result.search.booked is none
   claim identical(result, Round { guests, week, search: result.search })
+  claim result.shortlist.filters.is_empty() and result.selected is none
+
+  // Its catalog is one for this week and this family.
+  claim every entry in result.search.known.listings {
+    week.lowest_fee <= entry.fee <= week.highest_fee
+  }
+
+  claim result.search.known.listings.size == 40
+    and result.search.known.listings.count(entry => guests.missed_needs(entry.house) == 0) >= 6
 
   listings = catalog.generate(guests, week, edit rng)
   Round { guests, week, search: Search.new(listings, edit rng) }
