@@ -42,6 +42,9 @@ crashes or hangs is only tested.
   search. That no screen swaps in another round or season is only tested.
 - **Honest odds.** A house is decided by one roll and its own listing's odds. Of the hundred possible
   rolls, each outcome gets exactly as many as those odds say. That the rolls are fair is only tested.
+- **The house you ask for.** Viewing a house charges for that house and no other. Booking one that
+  was viewed books that house, costs nothing and is final. That a key asks for the highlighted house
+  is only tested.
 - **Exact score.** A search's score is exactly the booked house's true value minus the fees of the
   houses that were viewed, and no house is charged twice. The debrief has that score. The season's
   totals count each housed family once, for the player and for the expert.

@@ -58,10 +58,29 @@ pub fn Round.new(guests: Family, week: Week, edit rng: Rng) -> Round {
 }
 
 // Pays to see a house. It does nothing if the house was seen already or one is booked.
-pub fn Round.view(edit self, house: Size) { @search.view(house) }
+pub fn Round.view(edit self, house: Size) {
+  // It charges for the house that was asked for, and no other.
+  claim @search.booked == old @search.booked
+  claim if @search.booked is none and not (old @search).known.has_viewed(house) {
+    @search.known.viewings.size == (old @search).known.viewings.size + 1
+      and @search.known.viewings.last()?.house == house
+  } else {
+    @search.known.viewings == (old @search).known.viewings
+  }
+
+  @search.view(house)
+}
 
 // Books a house that was viewed, and opens the debrief at the player's worst move.
 pub fn Round.book(edit self, house: Size) {
+  // It books the house that was asked for, at no charge, and a booking is final.
+  claim @search.known == old @search.known
+  claim if old @search.booked is none and @search.known.has_viewed(house) {
+    @search.booked?.house == house
+  } else {
+    @search.booked == old @search.booked
+  }
+
   claim if @debrief is some(both) {
     Review.of(@search) == both.player and Review.of(expert.play(@search)) == both.expert
   }
