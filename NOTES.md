@@ -3,7 +3,11 @@
 ## Open questions
 - **May a house be booked unseen?** SPEC.md doesn't say. Here it may not, and every family must be
   housed. With that rule the best possible search can be worked out exactly, so the expert is a true
-  standard for the player's judgment and not just a good guesser.
+  standard for the player's judgment and not just a good guesser. If it were allowed, booking the
+  best average unseen would beat par in about 3% of catalogs, nearly all in high season, so the
+  expert and par would have to change too.
+- **Should `q` ask first?** It quits at once, and it's next to `w`, the Wi-Fi filter. Nothing is
+  saved, and a fresh season's seed is shown only at its end, so a slip loses that season for good.
 
 ## Rules that must always hold
 1. A house's true quality is fixed before I start looking. Nothing that I do changes it.
@@ -32,7 +36,7 @@
 - Judgment is called flawless at a loss of $0 a family, good up to $30, shaky up to $100 and poor
   beyond that. Luck is ordinary within $50 a family. The season's rank depends on judgment alone, with
   the same steps and one more at $200. A season that's over a limit by any amount counts as over it.
-- Filters and the order start afresh for each family.
+- Filters and the order start afresh for each family. `f` replaces all the filters, including `u`.
 - While the booking dialog is open, Esc has to close it before `q`, `?` or a filter works.
 - Another season uses the next seed, and the largest seed is followed by 0.
 - In a window that's too small, the game pauses and only quitting works.

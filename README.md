@@ -76,7 +76,8 @@ crashes or hangs is only tested.
 - The figures on the screens: the table, the house panel, the booking dialog, the debrief and its
   explanations, the title bar, and the season's totals, verdict and rank.
 - The smaller rules in NOTES.md, apart from what's proved above.
-- That the catalogs reward judgment: simple habits that ignore the fees lose over $100 a family.
+- That the catalogs reward judgment. Ignoring the fees, and viewing by best average or by best case
+  until a house is great, loses over $100 a family, as does stopping after one such viewing or three.
 - A whole season in the built program, with every house viewed.
 
 ## What's checked as it runs

@@ -8,6 +8,7 @@ limits src/main.stet
   only src/game may use src/round.Round.new
   only src/main, src/view may use src/game.Game.new
   // The expert's search gives houses away, so only a booking may start it. Nor may a screen view a
-  // house in a copy of the search, which would cost nothing.
+  // house in a copy of the search, which would cost nothing. A copy of the whole round gets past
+  // this, and only src/round.tests would catch that.
   only src/round may use src/expert.play
   only src/round, src/expert may use src/search.Search.view
