@@ -1,13 +1,9 @@
 # Notes
 
 ## Open questions
-- **May a house be booked unseen?** SPEC.md doesn't say. Here it may not, and every family must be
-  housed. With that rule the best possible search can be worked out exactly, so the expert is a true
-  standard for the player's judgment and not just a good guesser. If it were allowed, booking the
-  best average unseen would beat par in about 3% of catalogs, nearly all in high season, so the
-  expert and par would have to change too.
-- **Should `q` ask first?** It quits at once, and it's next to `w`, the Wi-Fi filter. Nothing is
-  saved, and a fresh season's seed is shown only at its end, so a slip loses that season for good.
+- **Does it matter that the seed is shown in mid-season?** The question that `q` asks shows nothing
+  about an unseen house. But it shows the seed, as the ticket asks, so a player could start a second
+  game with that seed and view the houses there. Before, a fresh seed was secret until the end.
 
 ## Rules that must always hold
 1. A house's true quality is fixed before I start looking. Nothing that I do changes it.
@@ -19,6 +15,11 @@
    to see.
 6. Luck is never called judgment. A move is marked down only if another was better on what I knew
    at the time, and no way of searching beats the expert's on average.
+7. A house may not be booked unseen.
+8. In a window that's large enough, no single key but Ctrl-C ends a season that's under way. That's
+   from its first paid viewing until the end-of-season screen is reached.
+9. Asking to quit and going back costs nothing, changes nothing, and tells me nothing about a house
+   that I haven't viewed.
 
 ## Other rules
 - Any house that was viewed may be booked, even one that misses a need. A booking is final, and a
@@ -37,6 +38,11 @@
   beyond that. Luck is ordinary within $50 a family. The season's rank depends on judgment alone, with
   the same steps and one more at $200. A season that's over a limit by any amount counts as over it.
 - Filters and the order start afresh for each family. `f` replaces all the filters, including `u`.
-- While the booking dialog is open, Esc has to close it before `q`, `?` or a filter works.
+- While the booking dialog is open, Esc has to close it before `?` or a filter works.
+- While a season is under way, `q` asks first, on every screen and in the booking dialog. The question
+  shows the season's whole seed. `y` quits with status 0, Esc goes back to just where I was, and no
+  other key or click does anything, except that the terminal's Ctrl-C and Ctrl-Z work as ever. At any
+  other time `q` quits at once.
 - Another season uses the next seed, and the largest seed is followed by 0.
-- In a window that's too small, the game pauses and only quitting works.
+- In a window that's too small, the game pauses and only quitting works. There `q` quits at once.
+  If the question was open, `y` and Esc do nothing until the window is large enough to show it again.
