@@ -31,6 +31,20 @@ pub fn Game.is_over(self) -> Bool { @past.size == weeks.size }
 
 pub fn Game.is_last_round(self) -> Bool { @past.size == weeks.size - 1 }
 
+// A season is under way from its first paid viewing until its end.
+pub fn Game.is_under_way(self) -> Bool {
+  // Before the end, it's under way whenever there's a fee or a booking to lose.
+  claim if not result and not @is_over() {
+    @round.search.known.fees() == 0 and @housed().is_empty()
+  }
+
+  claim if result {
+    @past.size != weeks.size and @past.size + @round.search.known.viewings.size > 0
+  }
+
+  not @is_over() and (not @past.is_empty() or not @round.search.known.viewings.is_empty())
+}
+
 // Moves on to the next family, or ends the season. It does nothing until this one is housed.
 pub fn Game.advance(edit self) {
   claim @housed() == (old self).housed()

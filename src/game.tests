@@ -32,6 +32,19 @@ test "a family can't be skipped" {
   expect state.past.is_empty() and state.round.search.known.viewings.size == 1
 }
 
+test "a season is under way from its first viewing until its last debrief is left" {
+  var state = Game.new(1)
+  expect not state.is_under_way()
+  for number in 1..=6 {
+    state.round.view(0)
+    expect state.is_under_way()
+    state.round.book(0)
+    expect state.is_under_way()
+    state.advance()
+    expect state.is_under_way() == (number < 6)
+  }
+}
+
 test "a seed gives the same season however it's played" {
   var hasty = Game.new(5), thorough = Game.new(5)
   for _ in 0..6 {
