@@ -41,8 +41,7 @@
 - While the booking dialog is open, Esc has to close it before `?` or a filter works.
 - While a season is under way, `q` asks first, on every screen and in the booking dialog. The question
   shows the season's whole seed. `y` quits with status 0, Esc goes back to just where I was, and no
-  other key or click does anything, except that the terminal's Ctrl-C and Ctrl-Z work as ever. At any
-  other time `q` quits at once.
+  other key or click but Ctrl-C does anything, not even Ctrl-Z. At any other time `q` quits at once.
 - Another season uses the next seed, and the largest seed is followed by 0.
 - In a window that's too small, the game pauses and only quitting works. There `q` quits at once.
   If the question was open, `y` and Esc do nothing until the window is large enough to show it again.

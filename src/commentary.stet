@@ -111,3 +111,5 @@ fn is_best(known: Knowledge, house: Size) -> Bool {
   known.viewing_of(house).map(seen => known.value_of(seen))
     == known.best().map(best => known.value_of(best))
 }
+
+pub fn how_to_replay(seed: u64) -> Text { "To play these houses again, start with --seed {seed}" }

@@ -16,6 +16,7 @@ pub type Game {
   pub readonly past: List<Placement> = [],
   pub round: Round,
   pub shows_help: Bool = false,
+  pub asks_to_quit: Bool = false,
 }
 
 pub fn Game.new(seed: u64) -> Game { Game { seed, round: deal(seed, 0) } }

@@ -53,6 +53,12 @@ test "a seed that isn't a number from 0 up is refused" {
 
 const digits = ascii_set("0123456789")
 
+fn last_seed_shown() -> Text {
+  shown = Stdout.out.utf8_lossy()
+  rest = shown.split_text("--seed ").last() else panic("nothing was shown")
+  rest[..rest.skip(0, digits)]
+}
+
 test "without --seed, each game has other houses" {
   run_as_written()
   var seeds = Set<Text>()
@@ -60,10 +66,34 @@ test "without --seed, each game has other houses" {
     Stdin.after(1s, " " + "vb\rn".repeat(6))
     Stdin.after(2s, "q")
     expect main() == 0
-    shown = Stdout.out.utf8_lossy()
-    rest = shown.split_text("--seed ").last() else panic("nothing was shown")
-    seeds.add(rest[..rest.skip(0, digits)])
+    seeds.add(last_seed_shown())
   }
 
   expect seeds.size == 3
+}
+
+test "in mid-season, q and then y is a success, and Ctrl-C isn't, with or without the question" {
+  run_as_written()
+  Env.arguments = ["--seed", "18446744073709551615"]
+  (asking, ending, status) = each(("q", "y", 0), ("q", "\x03", 130), ("", "\x03", 130))
+  Stdin.after(1s, " v{asking}")
+  Stdin.after(2s, ending)
+  expect main() == status and Terminal.mode is :normal
+  expect Stdout.out.contains("--seed 18446744073709551615") == (asking == "q")
+}
+
+test "the seed that the question shows deals the same houses again" {
+  run_as_written()
+  Stdin.after(1s, " v")
+  Stdin.after(2s, "q")
+  Stdin.after(3s, "y")
+  expect main() == 0
+  first_game = Stdout.out.utf8_lossy()
+  expect first_game.contains("you found")
+
+  Env.arguments = ["--seed", last_seed_shown()]
+  Stdin.after(1s, " v")
+  Stdin.after(2s, "q")
+  Stdin.after(3s, "y")
+  expect main() == 0 and Stdout.out.utf8_lossy() == first_game.repeat(2)
 }

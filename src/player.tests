@@ -38,7 +38,8 @@ pub fn Player.send(edit self, event: Event) -> Frame {
   @frame()
 }
 
-// Returns every key and click that the screen listens for, including any that are added later.
+// Returns every key and click that the screen listens for but q, including any that are added
+// later.
 pub fn Player.events(edit self) -> List<Event> {
   _ = @frame()
   @session.active_events().filter(event => event is not :key(:char('q'), _))

@@ -79,6 +79,20 @@ test "nor do the help and the booking dialog, before or after any viewing" {
   player.expect_no_leak(start, turns, edit rng)
 }
 
+test "nor does the question that q asks, or going back from it" {
+  seed = each(1..=8)
+  start = Player.new(u64(seed))
+  keys: List<Key> = [:char('v'), :char('u'), :down, :char('?'), :escape, :char('v'), :down]
+  asking: List<Key> = [:char('q'), :char('v'), :enter, :escape]
+  var player = copy start, rng = random.new(seed), turns = List<Turn>()
+  for key in keys.flat_map(move => [move] + asking) {
+    turns.push(player.try_turn(:key(key, :plain)) else panic("none of these books"))
+  }
+
+  expect player.state.round.search.known.viewings.size == 2
+  player.expect_no_leak(start, turns, edit rng)
+}
+
 test "nor does any other key or click, for any family" (seed: u64) {
   set_time_limit(120s)
   var start = Player.new(seed), rng = random.new(seed), turns = List<Turn>()

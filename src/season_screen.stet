@@ -25,7 +25,7 @@ pub fn show(state: Game) {
   ui.column(gap: 1, padding: (2, 1), () => {
     ui.text(commentary.comparison(player, expert))
     ui.label("Your rank, on judgment alone: {commentary.rank(loss)}.", style: accent)
-    ui.label("To play these houses again, start with --seed {state.seed}", style: muted)
+    ui.label(commentary.how_to_replay(state.seed), style: muted)
   })
 
   ui.spacer()

@@ -3,6 +3,7 @@ import extra/term_ui as ui
 import ./game { Game }
 import ./help_screen
 import ./look { money }
+import ./quit_dialog
 import ./review_screen
 import ./search_screen
 import ./season_screen
@@ -20,14 +21,19 @@ pub fn show(edit state: Game) {
   ui.with_size((columns, rows) => {
     if columns < min_columns or rows < min_rows {
       ui.text("Make the window at least {min_columns} columns by {min_rows} rows.")
+
+      // The question may not fit here, so it isn't asked.
+      if ui.is_pressed(:char('q'), help: "quit") { ui.quit() }
     } else {
       ui.column(width: :fixed(min(columns, max_columns)), height: :fill, () => {
         title_bar(state)
         current_screen(edit state)
       })
+
+      if ui.is_pressed(:char('q'), help: "quit") { quit_dialog.ask_or_quit(edit state) }
+      if state.asks_to_quit { quit_dialog.show(state.seed, edit state.asks_to_quit) }
     }
 
-    if ui.is_pressed(:char('q'), help: "quit") { ui.quit() }
     ui.key_help()
   })
 }

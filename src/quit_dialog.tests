@@ -1,0 +1,176 @@
+// These tests play the game by its keys, with no terminal.
+import random
+import extra/tui { Event, Key, Mods, MouseAction, MouseEvent }
+import ./player { Player, down, escape, lines_of, right }
+
+const question = "Quit this season? It isn't saved."
+const whole_season = "vb\rn".repeat(6)
+const last_debrief = "vb\rn".repeat(5) + "vb\r"
+
+// The keys that lead to each kind of screen in a season that's under way.
+const scenes: List<Text> = [
+  "v",
+  "v?",
+  "vuoo{down.repeat(15)}\x1b[A",
+  "vrdlpsw",
+  "vb\r",
+  "v{down}vb\r{right}{down}",
+  "vb\r?",
+  "vb\rn",
+  "vb\rn?",
+  last_debrief,
+]
+
+// Every key but Ctrl-C, alone and with Shift, Alt or Ctrl, whether or not a screen lists it.
+fn every_key() -> List<Event> {
+  var keys: List<Key> = [:enter, :tab, :backspace, :escape, :up, :down, :left, :right]
+  keys.append([:home, :end, :page_up, :page_down, :insert, :delete, :function(1)])
+  for byte in u8(32)..127 { keys.push(:char(Char(byte))) }
+  held: List<Mods> = [:plain, :shift, :alt, :ctrl]
+  keys
+    .flat_map(key => held.map(mods => Event.key(key, mods)))
+    .filter(event => event is not :key(:char('c'), :ctrl))
+}
+
+// Clicks and turns of the wheel on every row, inside the question and on both sides of it.
+fn clicks() -> List<Event> {
+  actions: List<MouseAction> = [:press(:left), :release(:left), :scroll_up, :scroll_down]
+  var events = List<Event>()
+  for row in 0..24 {
+    for column in [2, 6, 45, 78] {
+      for act in actions {
+        events.push(:mouse(MouseEvent { act, column, row, mods: :plain }))
+      }
+    }
+  }
+
+  events
+}
+
+fn is_answer(event: Event) -> Bool { event is :key(:char('y') | :escape, :plain) }
+
+fn Player.resize(edit self, columns: Int, rows: Int) -> Text {
+  @session.resize((columns, rows))
+  @press("")
+}
+
+test "q quits at once before the first viewing, and after the end of the season" {
+  var player = Player.new(11)
+  _ = player.press(each("", "w", "?", "b", whole_season, whole_season + "?", whole_season + "p"))
+  expect not player.session.has_quit()
+  _ = player.press("q")
+  expect player.session.has_quit()
+}
+
+test "in between, q asks, and y then quits" {
+  var player = Player.new(11)
+  _ = player.press(each(scenes))
+  screen = player.press("q")
+  expect screen.contains(question) and screen.contains("--seed 11 ")
+  expect not player.session.has_quit()
+  _ = player.press("y")
+  expect player.session.has_quit()
+}
+
+test "the question, the whole seed and both keys can be read" {
+  var player = Player.new(u64.max_value())
+  _ = player.press(each(scenes))
+  shown = lines_of(player.press("q"))
+  row = shown.find_where(line => line.contains(question)) else panic("it didn't ask")
+  expect shown[row + 2].contains(
+    "To play these houses again, start with --seed 18446744073709551615"
+  )
+  expect shown[row + 4].contains("y quit escape go back")
+}
+
+test "a slip after the first viewing costs nothing" {
+  var player = Player.new(11)
+  before = player.press("v")
+  expect before.contains("★ Alder Villa $460 - fees $30 = $430 if you stop now")
+  expect player.press("qq\rvbnf{down}").contains(question)
+  expect player.press(escape) == before
+  expect player.press("y") == before and not player.session.has_quit()
+  _ = player.press("qy")
+  expect player.session.has_quit()
+}
+
+test "Esc goes back to the debrief, to a family that has just arrived, and to the help" {
+  var player = Player.new(11)
+  expect player.press("vb\rqn{escape}").contains("The Moreaus have their keys.")
+  expect player.press("n").contains("The Lindqvists")
+  expect player.press("q").contains(question)
+  _ = player.press(escape)
+  help = player.press("?")
+  expect player.press("q").contains(question)
+  expect player.press(escape) == help and help.contains("The job")
+}
+
+test "the sixth debrief still asks, and another season asks with its own seed" {
+  var player = Player.new(11)
+  expect player.press("{last_debrief}q").contains(question)
+  _ = player.press(escape)
+  expect player.press("n").contains("Your rank")
+  screen = player.press("pvq")
+  expect screen.contains(question) and screen.contains("--seed 12 ")
+}
+
+test "no single key ends a season that's under way, and y does nothing unasked" {
+  set_time_limit(120s)
+  var start = Player.new(11)
+  before = start.press(each(scenes))
+  for event in every_key() {
+    var player = copy start
+    screen = player.send(event).text()
+    expect not player.session.has_quit() and player.state.seed == 11
+    expect screen.contains(question) == (event == :key(:char('q'), :plain))
+    if event is :key(:char('y'), _) { expect screen == before and player.state == start.state }
+  }
+}
+
+test "while it asks, no other key or click does anything, and Esc goes back to just where I was" {
+  set_time_limit(120s)
+  var player = Player.new(11)
+  _ = player.press(each(scenes))
+  (state, before) = (copy player.state, player.frame().runs())
+  asking = player.send(:key(:char('q'), :plain)).runs()
+  for event in every_key() + clicks() + [Event.paste("y")] {
+    if not is_answer(event) { expect player.send(event).runs() == asking }
+  }
+
+  expect player.send(:key(:escape, :plain)).runs() == before
+  expect player.state == state and not player.session.has_quit()
+}
+
+test "a game in which I ask and go back before every move is the same as one in which I don't" (
+  seed: u64,
+) {
+  set_time_limit(120s)
+  var steady = Player.new(seed), rng = random.new(seed)
+  _ = steady.press("v")
+  var slipping = copy steady
+  for _ in 0..30 {
+    if steady.state.is_over() { return }
+    event = rng.choice(steady.events()) else panic("no key works")
+    if steady.state.round.booking_row is none {
+      expect slipping.press("q").contains(question)
+      if not is_answer(event) { _ = slipping.send(event) }
+      _ = slipping.press(escape)
+    }
+
+    expect slipping.send(event).runs() == steady.send(event).runs()
+    expect slipping.state == steady.state
+  }
+}
+
+test "the question waits while the window is too small, where q quits at once" {
+  var player = Player.new(11)
+  _ = player.press(each(scenes))
+  expect player.press("q").contains(question)
+  (columns, rows) = each((60, 20), (79, 24), (80, 23))
+  expect not player.resize(columns, rows).contains(question)
+  _ = player.press("y{escape}")
+  expect player.resize(80, 24).contains(question) and not player.session.has_quit()
+  _ = player.resize(columns, rows)
+  _ = player.press("q")
+  expect player.session.has_quit()
+}
