@@ -13,6 +13,8 @@ const scenes: List<Text> = [
   "v?",
   "vuoo{down.repeat(15)}\x1b[A",
   "vrdlpsw",
+  "v{down}vb{down}",
+  "v{down}".repeat(15) + "b{down.repeat(12)}\x1b[A",
   "vb\r",
   "v{down}vb\r{right}{down}",
   "vb\r?",
@@ -94,6 +96,17 @@ test "a slip after the first viewing costs nothing" {
   expect player.session.has_quit()
 }
 
+test "Esc goes back to the booking dialog, with the same house chosen" {
+  var player = Player.new(11)
+  before = player.press("v{down}vb{down}")
+  expect before.contains("Book which") and player.selected_row().starts_with("Alder Villa")
+  expect player.press("q\r").contains(question)
+  expect player.press(escape) == before and player.selected_row().starts_with("Alder Villa")
+  expect player.state.round.search.booked is none
+  _ = player.press("\r")
+  expect player.state.round.search.score() == 420
+}
+
 test "Esc goes back to the debrief, to a family that has just arrived, and to the help" {
   var player = Player.new(11)
   expect player.press("vb\rqn{escape}").contains("The Moreaus have their keys.")
@@ -151,12 +164,9 @@ test "a game in which I ask and go back before every move is the same as one in 
   for _ in 0..30 {
     if steady.state.is_over() { return }
     event = rng.choice(steady.events()) else panic("no key works")
-    if steady.state.round.booking_row is none {
-      expect slipping.press("q").contains(question)
-      if not is_answer(event) { _ = slipping.send(event) }
-      _ = slipping.press(escape)
-    }
-
+    expect slipping.press("q").contains(question)
+    if not is_answer(event) { _ = slipping.send(event) }
+    _ = slipping.press(escape)
     expect slipping.send(event).runs() == steady.send(event).runs()
     expect slipping.state == steady.state
   }

@@ -82,7 +82,7 @@ test "nor do the help and the booking dialog, before or after any viewing" {
 test "nor does the question that q asks, or going back from it" {
   seed = each(1..=8)
   start = Player.new(u64(seed))
-  keys: List<Key> = [:char('v'), :char('u'), :down, :char('?'), :escape, :char('v'), :down]
+  keys: List<Key> = [:char('v'), :char('u'), :down, :char('?'), :escape, :char('v'), :char('b')]
   asking: List<Key> = [:char('q'), :char('v'), :enter, :escape]
   var player = copy start, rng = random.new(seed), turns = List<Turn>()
   for key in keys.flat_map(move => [move] + asking) {

@@ -24,7 +24,8 @@ fn heading(column: Column, house_count: Str) -> ui.TableColumn {
   }
 }
 
-pub fn show(edit state: Round) {
+// Returns true if q was pressed in the booking dialog, which keeps every key from the caller.
+pub fn show(edit state: Round) -> Bool {
   introduce(state.guests)
   if filter_bar.show(edit state.shortlist, state.guests) { state.selected = none }
   shown = state.shortlist.houses(state.guests, state.search.known)
@@ -44,7 +45,7 @@ pub fn show(edit state: Round) {
     state.booking_row = 0
   }
 
-  if state.booking_row is some(row) { booking_dialog(edit state, row) }
+  state.booking_row is some(row) and booking_dialog(edit state, row)
 }
 
 fn introduce(guests: Family) {
@@ -118,10 +119,11 @@ fn standing(known: Knowledge) -> Text {
   "★ {name} {money(value)} - fees {money(known.fees())} = {money(value - known.fees())} if you stop now"
 }
 
-// Lists the houses that were viewed, with the best first.
-fn booking_dialog(edit state: Round, row: Size) {
+// Lists the houses that were viewed, with the best first. Returns true if q was pressed.
+fn booking_dialog(edit state: Round, row: Size) -> Bool {
   known = copy state.search.known
   choices = known.viewings.sorted_by(viewing => -known.value_of(viewing))
+  var wants_to_quit = false
   ui.dialog("book", "Book which house?", width: :fixed(56), gap: 1, () => {
     chosen = ui.list("choices", choices.size, row, height: :at_most(10), at => {
       name = known.listings[choices[at].house].house.name
@@ -134,6 +136,9 @@ fn booking_dialog(edit state: Round, row: Size) {
 
     if ui.is_pressed(:enter, help: "book it") { state.book(choices[chosen].house) }
     if ui.is_pressed(:escape, help: "one more viewing") { state.booking_row = none }
+    wants_to_quit = ui.is_pressed(:char('q'), help: "quit")
     ui.key_help()
   })
+
+  wants_to_quit
 }

@@ -60,7 +60,8 @@ fn current_screen(edit state: Game) {
     next = if state.is_last_round() { "end the season" } else { "next family" }
     if ui.is_pressed(:char('n'), help: next) { state.advance() }
   } else {
-    search_screen.show(edit state.round)
+    wants_to_quit = search_screen.show(edit state.round)
+    if wants_to_quit { quit_dialog.ask_or_quit(edit state) }
   }
 
   if ui.is_pressed(:char('?'), help: "help") { state.shows_help = true }

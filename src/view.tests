@@ -55,7 +55,7 @@ test "booking offers the best house first, but any that was viewed will do" {
 test "Esc goes back for one more viewing" {
   var player = Player.new(1)
   expect player.press("vb").contains("Book which")
-  expect player.press("q?d").contains("40 of 40") and not player.session.has_quit()
+  expect player.press("?d").contains("40 of 40") and not player.session.has_quit()
   _ = player.press(escape)
   _ = player.press("{down}v")
   expect player.state.round.search.known.viewings.size == 2
