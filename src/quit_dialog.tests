@@ -184,3 +184,29 @@ test "the question waits while the window is too small, where q quits at once" {
   _ = player.press("q")
   expect player.session.has_quit()
 }
+
+test "Esc goes back to the same highlight, even if the window was too small meanwhile" {
+  var steady = Player.new(11)
+  _ = steady.press(each(scenes))
+  var player = copy steady
+  _ = player.press("q")
+  _ = player.resize(60, 20)
+  _ = player.resize(80, 24)
+  _ = player.press(escape)
+  for keys in ["", down, "\r"] {
+    _ = player.press(keys)
+    _ = steady.press(keys)
+    expect player.state == steady.state and player.selected_row() == steady.selected_row()
+    expect player.session.focused_name() == steady.session.focused_name()
+  }
+}
+
+test "behind the question, the debrief goes on explaining the expert's move" {
+  var player = Player.new(11)
+  var typing_ahead = copy player
+  before = player.press("vb\r{right}").lines()
+  expect player.press("q").lines()[16..23] == before[16..23]
+
+  typing_ahead.session.send_keys("vb\r{right}q{escape}q", uses_alt: false)
+  expect typing_ahead.frame().runs() == player.frame().runs()
+}

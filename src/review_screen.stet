@@ -14,7 +14,8 @@ const step_columns = [
   ui.TableColumn { title: "Move", width: :fixed(7), align: :right },
 ]
 
-pub fn show(guests: Family, debrief: Debrief, edit rows: DebriefRows) {
+// `is_covered` is true while a dialog is open over this screen.
+pub fn show(guests: Family, debrief: Debrief, edit rows: DebriefRows, is_covered: Bool) {
   ledger = debrief.player.ledger
   ui.row(padding: (1, 0), () => {
     ui.label(commentary.verdict(ledger.loss, ledger.luck()), style: accent, width: :fill)
@@ -28,11 +29,19 @@ pub fn show(guests: Family, debrief: Debrief, edit rows: DebriefRows) {
 
   if ui.is_pressed(:left, help: "your moves") { ui.focus("player") }
   if ui.is_pressed(:right, help: "the expert's") { ui.focus("expert") }
+
+  // A dialog takes the focus, and a window that gets too small forgets where it was before that.
+  if not is_covered {
+    rows.is_on_expert = ui.has_focus("expert")
+  } else if rows.is_on_expert {
+    ui.autofocus("expert")
+  }
+
   ui.column(
     height: :fixed(4),
     padding: (2, 0),
     () => ui.text(
-      if ui.has_focus("expert") {
+      if rows.is_on_expert {
         commentary.explain(debrief.expert, rows.expert)
       } else {
         commentary.explain(debrief.player, rows.player)

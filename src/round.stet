@@ -10,8 +10,8 @@ import ./shortlist { Shortlist }
 // Both searches of one catalog.
 pub data Debrief { player: Review, expert: Review }
 
-// The step that's highlighted in each.
-pub data DebriefRows { player: Size = 0, expert: Size = 0 }
+// The step that's highlighted in each, and which of the two is explained.
+pub data DebriefRows { player: Size = 0, expert: Size = 0, is_on_expert: Bool = false }
 
 pub type Round {
   pub readonly guests: Family,

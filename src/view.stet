@@ -56,7 +56,12 @@ fn current_screen(edit state: Game) {
     season_screen.show(state)
     if ui.is_pressed(:char('p'), help: "play another season") { state = Game.new(state.seed +% 1) }
   } else if state.round.debrief is some(debrief) {
-    review_screen.show(state.round.guests, debrief, edit state.round.debrief_rows)
+    review_screen.show(
+      state.round.guests,
+      debrief,
+      edit state.round.debrief_rows,
+      state.asks_to_quit,
+    )
     next = if state.is_last_round() { "end the season" } else { "next family" }
     if ui.is_pressed(:char('n'), help: next) { state.advance() }
   } else {
