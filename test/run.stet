@@ -1,5 +1,5 @@
 // Plays the longest possible season in the built program, PROGRAM, on a terminal of its own: every
-// house is viewed for every family.
+// house is viewed for every family, and q is pressed by mistake before each booking.
 import exec
 import net
 import settings
@@ -38,7 +38,11 @@ fn main() {
       terminal.add("\x1b[B".bytes)
     }
 
-    terminal.add("b\r".bytes)
+    terminal.add("bq".bytes)
+    wait_for(terminal, edit screen, "Quit this season?")
+    terminal.add("\x1b".bytes)
+    wait_for(terminal, edit screen, "one more viewing")
+    terminal.add("\r".bytes)
     wait_for(terminal, edit screen, "Poor judgment")
     terminal.add("n".bytes)
   }
