@@ -30,7 +30,12 @@ It needs a terminal of at least 80 columns by 24 rows, and saves nothing.
 | `u` | Hides the unseen houses that can't beat your best |
 | `f`, `c`, `o` | Filters for the family's needs, clears the filters, changes the order |
 | ← → | Switches between your moves and the expert's |
-| `n`, `p`, `q` | Goes on to the next family, plays another season, quits |
+| `n`, `p` | Goes on to the next family, plays another season |
+| `q` | Quits. If a season is under way it asks first: `y` quits, and Esc goes back |
+
+A season is under way from its first paid viewing until the end-of-season screen. The question shows
+its seed, so that you can play the same houses again. In a window that's too small, `q` quits without
+asking, and Ctrl-C always does.
 
 ## What's proved
 
@@ -61,6 +66,9 @@ crashes or hangs is only tested.
   right amounts is only tested.
 - **The catalog** has forty houses, with fees in their week's range, and at least six that miss none
   of the family's needs. The ranges themselves, and how missed needs are counted, are only tested.
+- **Asking first.** The function that answers `q` opens the question, and doesn't quit, whenever a fee
+  has been paid or a family housed and the season isn't over. At any other time it quits. That each
+  screen hands `q` to it is only tested.
 
 ## What's only tested
 
@@ -71,8 +79,10 @@ crashes or hangs is only tested.
   position, fee or description. In 30, no house's result goes with that of another in its catalog,
   or with the one in its place in the next twelve catalogs.
 - That filters are free, and that no key or click changes a house or undoes a move.
-- That before a booking no screen gives away an unseen house, including the help and the booking
-  dialog. Games are replayed in worlds where every unseen house is different.
+- That in a window that's large enough, no single key but Ctrl-C ends a season that's under way. That
+  the question takes only `y`, Esc and Ctrl-C, shows the right seed, and changes nothing if you go back.
+- That before a booking no screen gives away an unseen house, including the help, the booking dialog
+  and the question. Games are replayed in worlds where every unseen house is different.
 - The figures on the screens: the table, the house panel, the booking dialog, the debrief and its
   explanations, the title bar, and the season's totals, verdict and rank.
 - The smaller rules in NOTES.md, apart from what's proved above.
