@@ -1,9 +1,7 @@
 # Notes
 
 ## Open questions
-- **Does it matter that the seed is shown in mid-season?** The question that `q` asks shows nothing
-  about an unseen house. But it shows the seed, as the ticket asks, so a player could start a second
-  game with that seed and view the houses there. Before, a fresh seed was secret until the end.
+None.
 
 ## Rules that must always hold
 1. A house's true quality is fixed before I start looking. Nothing that I do changes it.
@@ -20,6 +18,12 @@
    from its first paid viewing until the end-of-season screen is reached.
 9. Asking to quit and going back costs nothing, changes nothing, and tells me nothing about a house
    that I haven't viewed.
+10. The coach knows only the listings and the viewings that I've paid for, and asking it costs
+    nothing. It never views a house, books one or starts a season.
+11. What the coach says a move would lose is exactly what the debrief charges if I make that move
+    next.
+12. A coached family or season is never shown as my own unaided work.
+13. Choosing and Stopping add up to Judgment exactly.
 
 ## Other rules
 - Any house that was viewed may be booked, even one that misses a need. A booking is final, and a
@@ -37,11 +41,21 @@
 - Judgment is called flawless at a loss of $0 a family, good up to $30, shaky up to $100 and poor
   beyond that. Luck is ordinary within $50 a family. The season's rank depends on judgment alone, with
   the same steps and one more at $200. A season that's over a limit by any amount counts as over it.
+- "The rest comes from later viewings." goes by the figures that are shown: the loss from stopping too
+  soon, in whole dollars, against what the expert's next viewing would add after its fee. If I also
+  booked a worse house than my best, the debrief first says how much worse, since that isn't "the rest".
+- A tie for the tip goes to the earlier house in the catalog, whatever the list's order. The tip stays
+  if I move the highlight, change a filter, open a dialog or press `v` on a house that I've seen.
+- "Nothing is left to view." is an answer too, so it makes the family coached.
+- The season's totals, in the title bar and in the table, include coached families and have no mark
+  of their own. The families' rows and the rank's line carry it.
+- While the advice is open, only Esc, `q` and Ctrl-C do anything, not even Ctrl-Z.
 - Filters and the order start afresh for each family. `f` replaces all the filters, including `u`.
 - While the booking dialog is open, Esc has to close it before `?` or a filter works.
-- While a season is under way, `q` asks first, on every screen and in the booking dialog. The question
-  shows the season's whole seed. `y` quits with status 0, Esc goes back to just where I was, and no
-  other key or click but Ctrl-C does anything, not even Ctrl-Z. At any other time `q` quits at once.
+- While a season is under way, `q` asks first, on every screen, in the booking dialog and in the
+  advice. The question shows the season's whole seed. `y` quits with status 0, Esc goes back to just
+  where I was, and no other key or click but Ctrl-C does anything, not even Ctrl-Z. At any other time
+  `q` quits at once.
 - Another season uses the next seed, and the largest seed is followed by 0.
 - In a window that's too small, the game pauses and only quitting works. There `q` quits at once.
   If the question was open, `y` and Esc do nothing until the window is large enough to show it again.
