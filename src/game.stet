@@ -96,5 +96,7 @@ pub spec fn Game.housed(self) -> [Placement] {
 spec fn is_total(total: Ledger, parts: [Ledger]) -> Bool {
   total.par == parts.sum(part => part.par)
     and total.loss == parts.sum(part => part.loss)
+    and total.too_soon == parts.sum(part => part.too_soon)
+    and total.too_late == parts.sum(part => part.too_late)
     and total.score == parts.sum(part => part.score)
 }

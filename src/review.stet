@@ -3,6 +3,8 @@
 // Par is what the best play scores on average, before anything is seen. Each move is judged on what
 // was known when it was made, by how much it lowered the score that the best play could still
 // expect. Whatever else moved the score away from par was luck.
+//
+// Part of a loss comes from stopping at the wrong time, and the rest from choosing the wrong house.
 import ./amount { Amount }
 import ./expert { Cutoff, Move }
 import ./knowledge { Knowledge, Viewing }
@@ -10,9 +12,25 @@ import ./listing { Dollars, Grade, Percent }
 import ./search { Search }
 
 // `loss` is in whole dollars, and is 0 for any move that's as good as the expert's would have been.
-pub data Step { move: Move, loss: Size }
+// `too_soon` and `too_late` are the parts of it that come from stopping, here and in a Ledger.
+pub data Step { move: Move, loss: Size, too_soon: Size = 0, too_late: Size = 0 }
 
-pub data Ledger { par: Int = 0, loss: Size = 0, score: Int = 0 }
+pub data Ledger {
+  par: Int = 0,
+  loss: Size = 0,
+  too_soon: Size = 0,
+  too_late: Size = 0,
+  score: Int = 0,
+}
+
+pub fn Ledger.stopping(self) -> Int { @too_soon + @too_late }
+
+pub fn Ledger.choosing(self) -> Int {
+  // Choosing and stopping add up to judgment.
+  claim result + @stopping() == @loss
+
+  @loss - @stopping()
+}
 
 pub fn Ledger.luck(self) -> Int {
   // Par, judgment and luck add up to the score.
@@ -24,6 +42,8 @@ pub fn Ledger.luck(self) -> Int {
 pub fn Ledger.add(edit self, other: Ledger) {
   @par += other.par
   @loss += other.loss
+  @too_soon += other.too_soon
+  @too_late += other.too_late
   @score += other.score
 }
 
@@ -37,6 +57,8 @@ pub fn Review.of(search: Search) -> Review? {
     review.known == search.known
       and review.ledger.score == search.score()
       and review.ledger.loss == review.steps.sum(step => step.loss)
+      and review.ledger.too_soon == review.steps.sum(step => step.too_soon)
+      and review.ledger.too_late == review.steps.sum(step => step.too_late)
   }
 
   // **Luck is never judgment.** Par comes from the listings alone, and each move is judged on the
@@ -57,19 +79,31 @@ pub fn Review.of(search: Search) -> Review? {
   for at, viewing in known.viewings { steps.push(judge(known.after(at), :view(viewing.house))) }
   steps.push(judge(known, :book(booked.house)))
 
-  par = outlook(known.after(0)).whole_dollars()
-  Review { known, steps, ledger: Ledger { par, loss: steps.sum(step => step.loss), score } }
+  ledger = Ledger {
+    par: outlook(known.after(0)).whole_dollars(),
+    loss: steps.sum(step => step.loss),
+    too_soon: steps.sum(step => step.too_soon),
+    too_late: steps.sum(step => step.too_late),
+    score,
+  }
+
+  Review { known, steps, ledger }
 }
 
 // This is given only what was known before the move, so how the move turned out can't affect it.
 fn judge(known: Knowledge, move: Move) -> Step {
-  expected = match move {
-    :view(house) => outlook_of_viewing(known, house)
-    :book(house) =>
-      Amount(known.value_of(known.viewing_of(house) else panic("it was booked unseen")))
+  match move {
+    :view(house) => {
+      loss = outlook(known).minus(outlook_of_viewing(known, house)).whole_dollars()
+      Step { move, loss, too_late: if expert.advise(known) is :book(_) { loss } else { 0 } }
+    }
+    :book(house) => {
+      booked = known.value_of(known.viewing_of(house) else panic("it was booked unseen"))
+      best = known.value_of(known.best() else panic("a house has been viewed"))
+      too_soon = outlook(known).minus(Amount(best)).whole_dollars()
+      Step { move, loss: too_soon + best - booked, too_soon }
+    }
   }
-
-  Step { move, loss: outlook(known).minus(expected).whole_dollars() }
 }
 
 fn outlook_of_viewing(known: Knowledge, house: Size) -> Amount {

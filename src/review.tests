@@ -21,7 +21,8 @@ test "stopping too soon loses what the next viewing was expected to make" {
   // 20% of $800, less the $40 fee.
   review = review_of([certain(0, 700), long_shot], [0], 0)
   expect losses(review) == [0, 120]
-  expect review.ledger == Ledger { par: 820, loss: 120, score: 700 } and review.ledger.luck() == 0
+  expect review.ledger == Ledger { par: 820, loss: 120, too_soon: 120, score: 700 }
+  expect review.ledger.luck() == 0
 }
 
 test "one viewing too many is a mistake even when it strikes gold" {
@@ -38,6 +39,30 @@ test "one viewing too many is a mistake even when it strikes gold" {
 
 test "booking a worse house loses the difference" {
   expect losses(review_of([certain(0, 700), certain(0, 450)], [0, 1], 1)) == [0, 0, 250]
+}
+
+// Returns what was lost by choosing, by stopping too soon and by stopping too late.
+fn parts(review: Review) -> (Int, Int, Int) {
+  (review.ledger.choosing(), review.ledger.too_soon, review.ledger.too_late)
+}
+
+test "a viewing's loss is stopping if it was time to book, and otherwise choosing" {
+  listings = [certain(0, 1400), certain(30, 200)]
+  expect parts(review_of(listings, [0, 1], 0)) == (0, 0, 30)
+  expect parts(review_of(listings, [1, 0], 0)) == (30, 0, 0)
+}
+
+test "a viewing after one that would only break even is too late" {
+  // With $1,300 in hand, the long shot would add just its fee.
+  listings = [certain(0, 1300), long_shot, certain(30, 200)]
+  expect parts(review_of(listings, [0, 2], 0)) == (0, 0, 30)
+}
+
+test "of a booking's loss, what the best house would have lost is stopping, and the rest choosing" {
+  listings = [certain(0, 700), certain(0, 450), long_shot]
+  expect parts(review_of(listings, [0, 1], 0)) == (0, 120, 0)
+  expect parts(review_of(listings, [0, 1], 1)) == (250, 120, 0)
+  expect parts(review_of(listings[..2], [0, 1], 1)) == (250, 0, 0)
 }
 
 test "either of two equally good moves is sound" {
@@ -72,6 +97,10 @@ fn expect_model_agrees(listings: [Listing], seed: u64) {
     expected = model.after_viewing(before, at, best)
     expect is_rounded(review.steps[turn].loss, model.best_play(before, best) - expected)
 
+    was_time_to_book = best is some(value) and model.best_play(before, best) < F64(value) + 1e-6
+    step = review.steps[turn]
+    expect step.too_soon == 0 and step.too_late == if was_time_to_book { step.loss } else { 0 }
+
     _ = unseen.remove(at)
     found = review.known.value_of(review.known.viewings[turn])
     best = max(best else found, found)
@@ -83,6 +112,8 @@ fn expect_model_agrees(listings: [Listing], seed: u64) {
   kept = review.known.value_of(review.known.viewing_of(booked) else panic("unseen"))
   left = model.best_play(unseen.map(other => listings[other]), best)
   expect is_rounded(review.steps[viewed.size].loss, left - F64(kept))
+  expect is_rounded(review.steps[viewed.size].too_soon, left - F64(best else panic("unseen")))
+  expect review.steps[viewed.size].too_late == 0
 
   // Luck takes up the rounding of par and of each step.
   expect (F64(review.ledger.luck()) - surprises).abs() <= 0.500001 * F64(review.steps.size + 1)
@@ -133,10 +164,13 @@ test "on forty houses, par and each loss match the planner, and no other viewing
     found = review.known.value_of(review.known.viewing_of(house) else panic("unseen"))
     if unseen.find(listings[house]) is some(at) {
       expect step.move == :view(house) and is_rounded(step.loss, top - jumping_to(unseen, at, best))
+      expect step.too_soon == 0
+        and step.too_late == if top < stopping + 1e-6 { step.loss } else { 0 }
       _ = unseen.remove(at)
       best = max(best else found, found)
     } else {
       expect step.move == :book(house) and is_rounded(step.loss, top - F64(found))
+      expect is_rounded(step.too_soon, top - stopping) and step.too_late == 0
     }
   }
 
