@@ -60,6 +60,16 @@ pub fn comparison(player: Ledger, rival: Ledger) -> Text {
   "{outcome} Your mistakes cost {money(player.loss)}, and {luck}."
 }
 
+// Says which side of judgment cost more, or returns none if nothing was lost.
+pub fn what_to_work_on(season: Ledger) -> Text? {
+  if season.loss == 0 { return none }
+  if season.choosing() >= season.stopping() {
+    "Work on your choosing: it cost {money(season.choosing())}."
+  } else {
+    "Work on your stopping: too soon cost {money(season.too_soon)}, too late {money(season.too_late)}."
+  }
+}
+
 // Says why a step was sound or not, from what was known before it.
 pub fn explain(reviewed: Review, at: Size) -> Text {
   known = reviewed.known.after(at)

@@ -69,9 +69,11 @@ pub fn dollars(amount: Int) -> Text {
   if amount < 1000 { "${amount}" } else { "${amount / 1000},{(amount % 1000).zero_pad(3)}" }
 }
 
-// Returns the figures that belong under Par, Judgment, Luck and Score.
+// Returns the figures that belong under Par, Choosing, Stopping, Luck and Score.
 pub fn ledger_words(ledger: Ledger) -> Text {
   luck = ledger.score - ledger.par + ledger.loss
   plus = if luck > 0 { "+" } else { "" }
-  "{dollars(ledger.par)} {dollars(-ledger.loss)} {plus}{dollars(luck)} {dollars(ledger.score)}"
+  stopping = ledger.too_soon + ledger.too_late
+  judgment = "{dollars(stopping - ledger.loss)} {dollars(-stopping)}"
+  "{dollars(ledger.par)} {judgment} {plus}{dollars(luck)} {dollars(ledger.score)}"
 }

@@ -91,7 +91,7 @@ fn step_cell(reviewed: Review, step: Step, column: Size) {
 pub fn ledger_heading() {
   ui.row(padding: (2, 0), () => {
     ui.label("", width: :fixed(name_width))
-    for title in ["Par", "Judgment", "Luck", "Score"] { figure(title, muted) }
+    for title in ["Par", "Choosing", "Stopping", "Luck", "Score"] { figure(title, muted) }
   })
 }
 
@@ -99,14 +99,17 @@ pub fn ledger_line(name: Str, ledger: Ledger) {
   ui.row(padding: (2, 0), () => {
     ui.label(name, width: :fixed(name_width))
     figure(money(ledger.par), plain)
-    figure(money(-ledger.loss), if ledger.loss == 0 { good } else { bad })
+    for loss in [ledger.choosing(), ledger.stopping()] {
+      figure(money(-loss), if loss == 0 { good } else { bad })
+    }
+
     figure(signed_money(ledger.luck()), if ledger.luck() >= 0 { good } else { bad })
     figure(money(ledger.score), strong)
   })
 }
 
-const name_width = 18
+const name_width = 16
 
 fn figure(text: Str, style: Style) {
-  ui.label(text, style: style, align: :right, width: :fixed(11))
+  ui.label(text, style: style, align: :right, width: :fixed(10))
 }

@@ -46,7 +46,7 @@ test "the debrief shows both searches move by move, and each one's par, judgment
     == ["Your search The expert's search", "House Fee Found Move House Fee Found Move"]
   expect shown_rows(screen, 0) == expected_rows(mine)
   expect shown_rows(screen, 1) == expected_rows(theirs).first_items(11)
-  expect lines[20] == "Par Judgment Luck Score"
+  expect lines[20] == "Par Choosing Stopping Luck Score"
   expect lines[21] == "You {ledger_words(mine.ledger)}"
   expect lines[22] == "The expert {ledger_words(theirs.ledger)}"
 }
@@ -71,14 +71,28 @@ test "a slip of exactly 50 cents isn't called flawless" {
   expect lines_of(screen)[1].starts_with("Good judgment")
 }
 
-test "luck is green when it's good and red when it's bad, and so is judgment" {
+test "luck is green when it's good and red when it's bad, and so are choosing and stopping" {
   var player = Player.new(u64(each(1..=8)))
-  _ = if each(true, false) { player.copy_expert() } else { player.press("v{down}vb\r") }
+  _ = if each(true, false) {
+    player.copy_expert()
+  } else {
+    player.press(each("v{down}vb\r", "v{down}".repeat(40) + "b\r"))
+  }
+
   ledger = player.state.round.debrief?.player.ledger else panic("there's no debrief")
 
   // Figures of one color share a run.
   colors =
     player.frame().runs()[21].flat_map(run => List.filled(run.text.count("$"), run.style.color))
-  expect colors[1] == if ledger.loss == 0 { :green } else { :red }
-  expect colors[2] == if ledger.luck() >= 0 { :green } else { :red }
+  expect colors[1] == if ledger.choosing() == 0 { :green } else { :red }
+  expect colors[2] == if ledger.stopping() == 0 { :green } else { :red }
+  expect colors[3] == if ledger.luck() >= 0 { :green } else { :red }
+}
+
+test "booking too soon, and not the best house, is partly choosing and partly stopping" {
+  var player = Player.new(11)
+  screen = player.press("fv{down}vb{down}\r")
+  expect shown_rows(screen, 0)
+    == ["Anchor House $10 $670 sound", "Clover Rest $45 $710 -$25", "Anchor House book $670 -$256"]
+  expect lines_of(screen)[21] == "You $945 -$65 -$216 -$49 $615"
 }

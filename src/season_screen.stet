@@ -2,7 +2,7 @@
 import extra/term_ui as ui
 import ./commentary
 import ./game { Game }
-import ./look { accent, muted }
+import ./look { accent, muted, strong }
 import ./review_screen { ledger_heading, ledger_line }
 
 pub fn show(state: Game) {
@@ -23,7 +23,11 @@ pub fn show(state: Game) {
   ledger_line("The expert", expert)
 
   ui.column(gap: 1, padding: (2, 1), () => {
-    ui.text(commentary.comparison(player, expert))
+    ui.column(() => {
+      ui.text(commentary.comparison(player, expert))
+      if commentary.what_to_work_on(player) is some(lesson) { ui.label(lesson, style: strong) }
+    })
+
     ui.label("Your rank, on judgment alone: {commentary.rank(loss)}.", style: accent)
     ui.label(commentary.how_to_replay(state.seed), style: muted)
   })

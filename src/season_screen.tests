@@ -5,6 +5,8 @@ fn total(parts: [Ledger]) -> Ledger {
   Ledger {
     par: parts.sum(part => part.par),
     loss: parts.sum(part => part.loss),
+    too_soon: parts.sum(part => part.too_soon),
+    too_late: parts.sum(part => part.too_late),
     score: parts.sum(part => part.score),
   }
 }
@@ -30,8 +32,29 @@ test "the title bar and the last screen add up the debriefs of a season" {
   screen = player.press("")
   lines = lines_of(screen)
   expect lines[0].ends_with("End of the season {scores}")
-  expect lines[4] == "Par Judgment Luck Score" and lines[5..11] == rows
+  expect lines[4] == "Par Choosing Stopping Luck Score" and lines[5..11] == rows
   expect lines[12] == "You {ledger_words(total(mine))}"
   expect lines[13] == "The expert {ledger_words(total(theirs))}"
   expect words_of(screen).contains(commentary.comparison(total(mine), total(theirs)))
+}
+
+test "a season of booking the first house says to work on stopping" {
+  var player = Player.new(11)
+  lines = lines_of(player.press("vb\rn".repeat(6)))
+  expect lines[5] == "The Moreaus $945 -$30 -$485 $0 $430"
+  expect lines[12] == "You $5,741 -$246 -$4,260 -$85 $1,150"
+  expect lines.has("Work on your stopping: too soon cost $4,260, too late $0.")
+  expect lines.has("Your rank, on judgment alone: tourist.")
+  expect lines.has("To play these houses again, start with --seed 11")
+}
+
+test "a flawless season has nothing to work on" {
+  var player = Player.new(11)
+  for _ in 0..6 {
+    _ = player.copy_expert()
+    _ = player.press("n")
+  }
+
+  screen = player.press("")
+  expect screen.contains("the expert's equal") and not screen.contains("Work on")
 }
