@@ -70,6 +70,8 @@ pub fn what_to_work_on(season: Ledger) -> Text? {
   }
 }
 
+const later_viewings = "The rest comes from later viewings."
+
 // Says why a step was sound or not, from what was known before it.
 pub fn explain(reviewed: Review, at: Size) -> Text {
   known = reviewed.known.after(at)
@@ -91,7 +93,17 @@ pub fn explain(reviewed: Review, at: Size) -> Text {
     }
     (:book(house), :view(better)) => {
       slip = if is_best(known, house) { "" } else { " and not on the best house seen," }
-      "Stopped too soon,{slip} which loses {lost} on average. {appraisal(known, better)}"
+      var text = "Stopped too soon,{slip} which loses {lost} on average. {appraisal(known, better)}"
+      if review.forgoes_later_viewings(known, step) {
+        // Otherwise what the worse house lost would seem to be part of the rest.
+        if not is_best(known, house) and known.best() is some(best) {
+          text.add(" {name(known, best.house)} was worth {money(step.loss - step.too_soon)} more.")
+        }
+
+        text.add(" {later_viewings}")
+      }
+
+      text
     }
     (:book(_), :book(best)) =>
       "The right time to stop, but {name(known, best)} was worth {lost} more."

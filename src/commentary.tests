@@ -90,3 +90,8 @@ test "it says to work on choosing unless stopping cost more" {
   expect what_to_work_on(Ledger { loss, too_soon, too_late }) == lesson
   expect what_to_work_on(Ledger { par: 900, score: 100 }) is none
 }
+
+test "there's no word of later viewings if one viewing accounts for stopping too soon" {
+  expect comment(700, [0, 2], each(0, 2), 2)
+    .ends_with("it would add $120 on average, for a $40 fee.")
+}

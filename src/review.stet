@@ -106,6 +106,16 @@ fn judge(known: Knowledge, move: Move) -> Step {
   }
 }
 
+// Returns true if a step, by stopping too soon, loses at least a dollar more than the best viewing
+// would add after its fee. The difference is what the viewings after that one would have added.
+pub fn forgoes_later_viewings(known: Knowledge, step: Step) -> Bool {
+  best = known.best() else return false
+  :view(house) = expert.advise(known) else return false
+  entry = known.listings[house]
+  net_cents = expert.gain_cents(entry.odds, known.value_of(best)) - 100 * entry.fee
+  100 * step.too_soon - net_cents >= 100
+}
+
 fn outlook_of_viewing(known: Knowledge, house: Size) -> Amount {
   entry = known.listings[house]
   var expected = Amount(-entry.fee)

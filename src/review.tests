@@ -184,3 +184,24 @@ test "a slip of under 50 cents is sound, and one of 50 cents or more loses a dol
   slim = offer(0, (0, 99 - percent), (0, 1), (1001, percent))
   expect losses(review_of([certain(0, 1000), slim], [0], 0)) == [0, loss]
 }
+
+test "later viewings are named once stopping loses a dollar more than the next one would add" {
+  // With $1,000 in hand, the first would add $50 or $50.50. Half the time it finds nothing, and the
+  // second then adds `extra` / 10.
+  (top, extra, loss, is_named) = each(
+    (1100, 0, 50, false),
+    (1100, 9, 50, false),
+    (1100, 10, 51, true),
+    (1101, 0, 51, false),
+    (1101, 19, 51, false),
+    (1101, 20, 52, true),
+  )
+
+  first = offer(0, (0, 25), (0, 25), (top, 50))
+  second = offer(0, (0, 45), (0, 45), (1000 + extra, 10))
+
+  // What a worse booking loses doesn't count.
+  review = review_of([certain(0, 1000), certain(0, 400), first, second], [0, 1], each(0, 1))
+  expect review.steps[2].too_soon == loss
+  expect forgoes_later_viewings(review.known, review.steps[2]) == is_named
+}

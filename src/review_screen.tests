@@ -1,7 +1,7 @@
 // These tests read judgment and luck off the screen. review.tests checks how they're worked out.
 import random
 import ./expert
-import ./player { Player, dollars, down, home, ledger_words, lines_of }
+import ./player { Player, dollars, down, home, ledger_words, lines_of, words_of }
 
 // Returns the rows that a search's table should have.
 fn expected_rows(reviewed: Review) -> List<Text> {
@@ -95,4 +95,24 @@ test "booking too soon, and not the best house, is partly choosing and partly st
   expect shown_rows(screen, 0)
     == ["Anchor House $10 $670 sound", "Clover Rest $45 $710 -$25", "Anchor House book $670 -$256"]
   expect lines_of(screen)[21] == "You $945 -$65 -$216 -$49 $615"
+}
+
+test "the figures for stopping too soon are made to agree" {
+  (choice, ending) = each(
+    ("", "The rest comes from later viewings."),
+    (down, "Clover Rest was worth $40 more. The rest comes from later viewings."),
+  )
+
+  var player = Player.new(11)
+  expect words_of(player.press("fv{down}vb{choice}\r"))
+    .contains("it would add $100 on average, for a $10 fee. {ending} Par Choosing")
+}
+
+test "the explanation of an early booking of the worst house can be read whole" {
+  var player = Player.new(u64(each(1..=40)))
+  screen = player.press("v{down}".repeat(each(2, 6)) + "b{down.repeat(5)}\r")
+  reviewed = player.state.round.debrief?.player else panic("there's no debrief")
+  expect words_of(player.press("\x1b[F"))
+    .contains(commentary.explain(reviewed, reviewed.steps.size - 1))
+  expect not screen.contains("…")
 }
