@@ -66,9 +66,52 @@ spec fn lead(one: Cutoff, other: Cutoff) -> Int {
   one.cents * other.percent - other.cents * one.percent
 }
 
+// Returns the unseen house with the highest cutoff, whether or not it's worth its fee.
+pub fn next_in_line(known: Knowledge) -> Size? {
+  claim if result is none {
+    every house in 0..known.listings.size { known.has_viewed(house) }
+  }
+
+  // In a tie, it's the earlier house.
+  claim if result is some(house) {
+    house < known.listings.size
+      and not known.has_viewed(house)
+      and every other in 0..known.listings.size {
+        if other != house and not known.has_viewed(other) {
+          comes_first(known.listings, house, other)
+        }
+      }
+  }
+
+  var choice: Size? = none
+  for house in 0..known.listings.size {
+    invariant if choice is none {
+      every passed in 0..house { known.has_viewed(passed) }
+    }
+
+    invariant if choice is some(leader) {
+      leader < house and not known.has_viewed(leader) and every passed in 0..house {
+        if passed != leader and not known.has_viewed(passed) {
+          comes_first(known.listings, leader, passed)
+        }
+      }
+    }
+
+    if known.has_viewed(house) { continue }
+    if choice is some(leader)
+        and not cutoff(known.listings[house]).is_above(cutoff(known.listings[leader])) {
+      continue
+    }
+
+    proof if choice is some(leader) { overtakes(known.listings, house, leader) }
+    choice = house
+  }
+
+  choice
+}
+
 // The first viewing is always worth its fee, since a house can't be booked unseen.
 fn is_worth_viewing(known: Knowledge, house: Size) -> Bool {
-  if known.has_viewed(house) { return false }
   best = known.best() else return true
   entry = known.listings[house]
   gain_cents(entry.odds, known.value_of(best)) > 100 * entry.fee
@@ -100,37 +143,12 @@ pub fn advise(known: Knowledge) -> Move {
     }
   }
 
-  var choice: Size? = none
-  for house in 0..known.listings.size {
-    invariant if choice is none {
-      every passed in 0..house { not is_worth_viewing(known, passed) }
-    }
-
-    invariant if choice is some(leader) {
-      leader < house and is_worth_viewing(known, leader) and every passed in 0..house {
-        if passed != leader and is_worth_viewing(known, passed) {
-          comes_first(known.listings, leader, passed)
-        }
-      }
-    }
-
-    if is_worth_viewing(known, house) {
-      if choice is some(leader)
-          and not cutoff(known.listings[house]).is_above(cutoff(known.listings[leader])) {
-        continue
-      }
-
-      proof if choice is some(leader) { overtakes(known.listings, house, leader) }
-      choice = house
-    }
-  }
-
-  if choice is some(house) {
+  if next_in_line(known) is some(house) {
     proof if known.best() is some(best) {
-      worthwhile_comes_first(known.listings, house, known.value_of(best))
+      first_is_worthwhile(known.listings, house, known.value_of(best))
     }
 
-    return :view(house)
+    if is_worth_viewing(known, house) { return :view(house) }
   }
 
   :book((known.best() else panic("with nothing viewed, every house is worth viewing")).house)

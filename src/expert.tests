@@ -33,6 +33,17 @@ test "it takes the earlier house when cutoffs tie, even if their odds differ" {
   expect advise(known) == :view(1)
 }
 
+test "a house is next in line even if it isn't worth its fee, until every house is viewed" {
+  var known = Knowledge.new([steady, long_shot, certain(0, 2000), long_shot])
+  for house in [2, 1, 3, 0] {
+    expect next_in_line(known) == house
+    known.learn(Viewing { house, grade: :fair })
+    expect advise(known) == :book(2)
+  }
+
+  expect next_in_line(known) is none
+}
+
 test "it stops when a viewing would only break even" {
   (in_hand, expected) = each((1299, Move.view(1)), (1300, :book(0)))
   var known = Knowledge.new([certain(0, in_hand), long_shot])

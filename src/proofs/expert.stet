@@ -85,14 +85,16 @@ proof fn overtakes(listings: [Listing], house: Size, leader: Size) {
   }
 }
 
-// A house that's worth viewing has a higher cutoff than one that isn't.
-proof fn worthwhile_comes_first(listings: [Listing], house: Size, best: Dollars) {
-  require house < listings.size and pays_off(listings[house], best)
+// If any house is worth viewing, so is one that comes before it.
+proof fn first_is_worthwhile(listings: [Listing], house: Size, best: Dollars) {
+  require house < listings.size
 
   claim every other in 0..listings.size {
-    pays_off(listings[other], best) or comes_first(listings, house, other)
+    if comes_first(listings, house, other) and pays_off(listings[other], best) {
+      pays_off(listings[house], best)
+    }
   } by {
     in_hand = Cutoff { cents: best, percent: 1 }
-    amounts_are_ordered(cutoff(listings[house]), in_hand, cutoff(listings[other]))
+    amounts_are_ordered(cutoff(listings[house]), cutoff(listings[other]), in_hand)
   }
 }
