@@ -1,4 +1,5 @@
-// Puts a review into words.
+// Puts a review, and what the coach says, into words.
+import ./coach { Tip }
 import ./expert
 import ./knowledge { Knowledge }
 import ./look { money }
@@ -117,6 +118,13 @@ fn appraisal(known: Knowledge, house: Size) -> Text {
     else return "{opening}: with less than that in hand, it's worth its {money(entry.fee)} fee."
   gain = look.exact_money(expert.gain_cents(entry.odds, known.value_of(best)))
   "{opening}. With {in_hand(known)} in hand, it would add {gain} on average, for a {money(entry.fee)} fee."
+}
+
+pub fn tip_line(known: Knowledge, tip: Tip) -> Text {
+  match tip {
+    :look_at(house) => "If you look on, try {name(known, house)}."
+    :nothing_left => "Nothing is left to view."
+  }
 }
 
 fn name(known: Knowledge, house: Size) -> Text { known.listings[house].house.name }

@@ -20,6 +20,11 @@ pub table grade_style(grade: Grade) -> Style {
 // Shows one row of text in several styles.
 pub fn line(take runs: List<Run>) { ui.styled_text(runs, wraps: false) }
 
+// Marks work that the coach had a hand in.
+pub fn coached_mark() {
+  ui.label("coached", style: Style { color: :magenta, bold: true })
+}
+
 pub fn money(amount: Int) -> Text {
   "{if amount < 0 { "-" } else { "" }}${amount.abs().with_commas()}"
 }

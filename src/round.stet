@@ -1,6 +1,7 @@
 // One family's search, and its debrief. This module knows nothing about the screen or the keys.
 import random { Rng }
 import ./catalog { Week }
+import ./coach { Tip }
 import ./expert
 import ./family { Family }
 import ./review { Review }
@@ -22,6 +23,9 @@ pub type Round {
   pub selected: Size? = none,
   // The highlighted row of the list of houses to book, if that's open.
   pub booking_row: Size? = none,
+  pub readonly is_coached: Bool = false,
+  // The coach's tip, until the next viewing or booking.
+  pub readonly tip: Tip? = none,
   pub readonly debrief: Debrief? = none,
   pub debrief_rows: DebriefRows = DebriefRows {},
 }
@@ -68,7 +72,18 @@ pub fn Round.view(edit self, house: Size) {
     @search.known.viewings == (old @search).known.viewings
   }
 
+  if not @search.known.has_viewed(house) { @tip = none }
   @search.view(house)
+}
+
+// Highlights the house that the coach would try next, and clears the filters if they hide it.
+pub fn Round.ask_for_tip(edit self) {
+  tip = coach.tip(@search.known)
+  @is_coached = true
+  @tip = tip
+  :look_at(house) = tip else return
+  if not @shortlist.houses(@guests, @search.known).has(house) { @shortlist.clear() }
+  @selected = house
 }
 
 // Books a house that was viewed, and opens the debrief at the player's worst move.
@@ -88,6 +103,7 @@ pub fn Round.book(edit self, house: Size) {
   @search.book(house)
   @booking_row = none
   player = Review.of(@search) else return
+  @tip = none
   @debrief_rows = DebriefRows {
     player: player.steps.find_min_by(step => -step.loss) else panic("a booking is a step"),
   }

@@ -1,6 +1,7 @@
 // The screen on which the player searches the catalog.
 import extra/term_ui as ui
 import extra/tui { Run, Style }
+import ./commentary
 import ./family { Family }
 import ./filter_bar
 import ./round { Round }
@@ -26,7 +27,7 @@ fn heading(column: Column, house_count: Str) -> ui.TableColumn {
 
 // Returns true if q was pressed in the booking dialog, which keeps every key from the caller.
 pub fn show(edit state: Round) -> Bool {
-  introduce(state.guests)
+  introduce(state.guests, state.is_coached)
   if filter_bar.show(edit state.shortlist, state.guests) { state.selected = none }
   shown = state.shortlist.houses(state.guests, state.search.known)
   if shown.is_empty() {
@@ -40,15 +41,21 @@ pub fn show(edit state: Round) -> Bool {
     if ui.is_pressed(:char('v'), help: "view") or ui.is_pressed(:enter) { state.view(house) }
   }
 
+  if state.tip is some(tip) {
+    ui.label(commentary.tip_line(state.search.known, tip), style: accent)
+  }
+
   ui.label(standing(state.search.known), style: strong)
   if not state.search.known.viewings.is_empty() and ui.is_pressed(:char('b'), help: "book") {
     state.booking_row = 0
   }
 
+  if ui.is_pressed(:char('t'), help: "tip") { state.ask_for_tip() }
+
   state.booking_row is some(row) and booking_dialog(edit state, row)
 }
 
-fn introduce(guests: Family) {
+fn introduce(guests: Family, is_coached: Bool) {
   look.line([
     Run { text: "The {guests.name}  ", style: accent },
     Run { text: "“{guests.request}”", style: Style { italic: true } },
@@ -56,12 +63,17 @@ fn introduce(guests: Family) {
 
   var needs: List<Text> = ["room for {guests.party}"]
   for need in guests.needs { needs.push(need.title) }
-  look.line([
-    Run { text: "Need ", style: muted },
-    Run { text: needs.join(", ") },
-    Run { text: "   Wish for ", style: muted },
-    Run { text: guests.wishes.map(wish => wish.title).join(", ") },
-  ])
+  ui.row(() => {
+    look.line([
+      Run { text: "Need ", style: muted },
+      Run { text: needs.join(", ") },
+      Run { text: "   Wish for ", style: muted },
+      Run { text: guests.wishes.map(wish => wish.title).join(", ") },
+    ])
+
+    ui.spacer()
+    if is_coached { look.coached_mark() }
+  })
 }
 
 // Returns the house that's highlighted.
