@@ -32,7 +32,15 @@ fn luck_word(luck: Int) -> Str {
   if luck > 50 { "good" } else if luck < -50 { "bad" } else { "ordinary" }
 }
 
-pub table rank(loss: Size) -> Str {
+pub fn rank_line(loss: Size, coached: Size, families: Size) -> Text {
+  if coached == 0 {
+    "Your rank, on judgment alone: {rank(loss)}."
+  } else {
+    "Your rank, with coaching for {coached} of {families} families: {rank(loss)}."
+  }
+}
+
+table rank(loss: Size) -> Str {
   0         => "the expert's equal"
   1..=30    => "head of lettings"
   31..=100  => "trusted agent"

@@ -8,7 +8,7 @@ import ./round { Round }
 // One family arrives in each.
 pub const weeks: List<Week> = [:quiet, :usual, :peak, :peak, :usual, :quiet]
 
-pub data Placement { family_name: Text, player: Ledger, expert: Ledger }
+pub data Placement { family_name: Text, player: Ledger, expert: Ledger, is_coached: Bool }
 
 pub type Game {
   pub readonly seed: u64,
@@ -57,6 +57,7 @@ pub fn Game.advance(edit self) {
     family_name: @round.guests.name,
     player: debrief.player.ledger,
     expert: debrief.expert.ledger,
+    is_coached: @round.is_coached,
   })
 
   if not @is_over() { @round = deal(@seed, @past.size) }
@@ -90,7 +91,8 @@ pub spec fn Game.housed(self) -> [Placement] {
   if @past.size == weeks.size { return @past }
   both = @round.debrief else return @past
   (player, expert) = (both.player.ledger, both.expert.ledger)
-  @past + [Placement { family_name: @round.guests.name, player, expert }]
+  @past
+    + [Placement { family_name: @round.guests.name, player, expert, is_coached: @round.is_coached }]
 }
 
 spec fn is_total(total: Ledger, parts: [Ledger]) -> Bool {

@@ -90,8 +90,13 @@ test "fees rise to high season and fall again, and each catalog is for the famil
 fn season_summary(loss: Size, luck: Int) -> Text {
   even = Ledger { par: 900, score: 900 }
   var player = Player.new(1)
-  player.state.past =
-    List.filled(6, Placement { family_name: "Testers", player: even, expert: even })
+  player.state.past = List.filled(6, Placement {
+    family_name: "Testers",
+    player: even,
+    expert: even,
+    is_coached: false,
+  })
+
   player.state.past[2].player = Ledger { par: 900, loss, score: 900 - loss + luck }
   player.press("")
 }

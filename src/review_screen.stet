@@ -15,7 +15,13 @@ const step_columns = [
 ]
 
 // `is_covered` is true while a dialog is open over this screen.
-pub fn show(guests: Family, debrief: Debrief, edit rows: DebriefRows, is_covered: Bool) {
+pub fn show(
+  guests: Family,
+  debrief: Debrief,
+  is_coached: Bool,
+  edit rows: DebriefRows,
+  is_covered: Bool,
+) {
   ledger = debrief.player.ledger
   ui.row(padding: (1, 0), () => {
     ui.label(commentary.verdict(ledger.loss, ledger.luck()), style: accent, width: :fill)
@@ -50,7 +56,7 @@ pub fn show(guests: Family, debrief: Debrief, edit rows: DebriefRows, is_covered
   )
 
   ledger_heading()
-  ledger_line("You", ledger)
+  ledger_line("You", ledger, is_coached)
   ledger_line("The expert", debrief.expert.ledger)
 }
 
@@ -95,7 +101,7 @@ pub fn ledger_heading() {
   })
 }
 
-pub fn ledger_line(name: Str, ledger: Ledger) {
+pub fn ledger_line(name: Str, ledger: Ledger, is_coached: Bool = false) {
   ui.row(padding: (2, 0), () => {
     ui.label(name, width: :fixed(name_width))
     figure(money(ledger.par), plain)
@@ -105,6 +111,8 @@ pub fn ledger_line(name: Str, ledger: Ledger) {
 
     figure(signed_money(ledger.luck()), if ledger.luck() >= 0 { good } else { bad })
     figure(money(ledger.score), strong)
+    ui.spacer()
+    if is_coached { look.coached_mark() }
   })
 }
 

@@ -9,6 +9,7 @@ pub fn show(state: Game) {
   (player, expert) = state.totals()
   families = state.past.size
   loss = commentary.per_family(player.loss, families)
+  coached = state.past.count(placement => placement.is_coached)
   ui.column(padding: (2, 1), () => {
     ui.label(
       commentary.verdict(loss, commentary.per_family(player.luck(), families)),
@@ -17,7 +18,10 @@ pub fn show(state: Game) {
   })
 
   ledger_heading()
-  for placement in state.past { ledger_line("The {placement.family_name}", placement.player) }
+  for placement in state.past {
+    ledger_line("The {placement.family_name}", placement.player, placement.is_coached)
+  }
+
   ui.separator()
   ledger_line("You", player)
   ledger_line("The expert", expert)
@@ -28,7 +32,7 @@ pub fn show(state: Game) {
       if commentary.what_to_work_on(player) is some(lesson) { ui.label(lesson, style: strong) }
     })
 
-    ui.label("Your rank, on judgment alone: {commentary.rank(loss)}.", style: accent)
+    ui.label(commentary.rank_line(loss, coached, families), style: accent)
     ui.label(commentary.how_to_replay(state.seed), style: muted)
   })
 

@@ -1,4 +1,4 @@
-import ./player { Player, dollars, down, ledger_words, lines_of, words_of }
+import ./player { Player, dollars, down, home, ledger_words, lines_of, words_of }
 import ./review { Ledger }
 
 fn total(parts: [Ledger]) -> Ledger {
@@ -57,4 +57,38 @@ test "a flawless season has nothing to work on" {
 
   screen = player.press("")
   expect screen.contains("the expert's equal") and not screen.contains("Work on")
+}
+
+test "just the coached families are marked, even if the tip is ignored, and so is the rank" {
+  helped: List<Int> = each([], [0], [5], [1, 2, 4], [0, 1, 2, 3, 4, 5])
+  var player = Player.new(11), unaided = Player.new(11)
+  for number in 0..6 {
+    expect not player.press("").contains("coached")
+    if helped.has(number) { _ = player.press("t") }
+    expect player.press("{home}vb").contains("coached") == helped.has(number)
+    mark = if helped.has(number) { " coached" } else { "" }
+    var debrief = lines_of(unaided.press("vb\r"))
+    debrief[21] += mark
+    expect lines_of(player.press("\r")) == debrief
+    _ = player.press("n")
+    _ = unaided.press("n")
+  }
+
+  var summary = lines_of(unaided.press(""))
+  expect not summary.any(line => line.contains("coach"))
+  for number in helped { summary[5 + number] += " coached" }
+  if not helped.is_empty() {
+    summary[19] = "Your rank, with coaching for {helped.size} of 6 families: tourist."
+  }
+
+  expect lines_of(player.press("")) == summary
+  expect not player.press("p").contains("coached")
+  expect not player.press("vb\rn".repeat(6)).contains("coach")
+}
+
+test "following ten tips for each family is good choosing and late stopping" {
+  var player = Player.new(11)
+  screen = player.press(("tv".repeat(10) + "b\rn").repeat(6))
+  expect lines_of(screen)[12].ends_with(" $4,070") and not screen.contains("…")
+  expect screen.contains("Work on your stopping: too soon cost $0, too late $1,625.")
 }

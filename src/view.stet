@@ -59,6 +59,7 @@ fn current_screen(edit state: Game) {
     review_screen.show(
       state.round.guests,
       debrief,
+      state.round.is_coached,
       edit state.round.debrief_rows,
       state.asks_to_quit,
     )
