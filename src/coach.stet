@@ -1,7 +1,8 @@
 // The coach. It's given only what the player knows, and can't change it, so it can neither charge a
 // fee nor give away a house's truth.
-import ./expert
+import ./expert { Move }
 import ./knowledge { Knowledge }
+import ./review { Step }
 
 // `look_at` holds a position in the catalog.
 pub type Tip = look_at(Size) | nothing_left
@@ -9,4 +10,21 @@ pub type Tip = look_at(Size) | nothing_left
 // Says where to look next, and leaves the stopping to the player.
 pub fn tip(known: Knowledge) -> Tip {
   if expert.next_in_line(known) is some(house) { :look_at(house) } else { :nothing_left }
+}
+
+// `viewing` is of the highlighted house, if that's unseen, and `booking` is of the best house so
+// far.
+pub data Advice { best_move: Move, viewing: Step?, booking: Step? }
+
+// The moves are priced by the debrief's own judge, so the two can't disagree.
+pub fn advice(known: Knowledge, highlighted: Size?) -> Advice {
+  Advice {
+    best_move: expert.advise(known),
+    viewing: if highlighted is some(house) and not known.has_viewed(house) {
+      review.judge(known, :view(house))
+    } else {
+      none
+    },
+    booking: known.best().map(best => review.judge(known, :book(best.house))),
+  }
 }

@@ -45,7 +45,7 @@ test "a tip clears the filters only if they hide its house, and keeps the order"
 test "a tip stays through anything but a new viewing or a booking" {
   var player = Player.new(11)
   _ = player.press("tvt")
-  for keys in ["{home}{down}v", "\r", "d", "o", "b", escape, "??", "q{escape}"] {
+  for keys in ["{home}{down}v", "\r", "d", "o", "b", escape, "a", escape, "??", "q{escape}"] {
     expect player.press(keys).contains("If you look on, try Wren Loft.")
   }
 
@@ -89,5 +89,5 @@ test "the coach's keys do nothing in the booking dialog, or on any other screen"
   var player = Player.new(11)
   screen = player.press(each("vb", "vb\r", "?", "v?", "vq", "vb\rn".repeat(6)))
   before = copy player.state
-  expect player.press("t") == screen and player.state == before
+  expect player.press(each("t", "a")) == screen and player.state == before
 }

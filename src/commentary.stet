@@ -1,9 +1,9 @@
 // Puts a review, and what the coach says, into words.
-import ./coach { Tip }
+import ./coach { Advice, Tip }
 import ./expert
 import ./knowledge { Knowledge }
 import ./look { money }
-import ./review { Ledger, Review }
+import ./review { Ledger, Review, Step }
 
 // Shares out a season's loss or luck, rounding away from zero.
 pub fn per_family(total: Int, families: Size) -> Int {
@@ -133,6 +133,46 @@ pub fn tip_line(known: Knowledge, tip: Tip) -> Text {
     :look_at(house) => "If you look on, try {name(known, house)}."
     :nothing_left => "Nothing is left to view."
   }
+}
+
+// Returns the lines of each paragraph.
+pub fn advice_paragraphs(known: Knowledge, advice: Advice) -> List<List<Text>> {
+  var paragraphs = List<List<Text>>()
+  match advice.best_move {
+    :view(house) => paragraphs.push(["Best move: View {name(known, house)}", figures(known, house)])
+    :book(house) => paragraphs.push(["Best move: Book {name(known, house)}"])
+  }
+
+  if advice.viewing is some(step) and step.move is :view(house) {
+    paragraphs.push([
+      "Highlighted: {name(known, house)}",
+      figures(known, house),
+      "Viewing it now {price(step)}.",
+    ])
+  }
+
+  if advice.booking is some(step) and step.move is :book(house) {
+    var lines: List<Text> = ["Booking {name(known, house)} now {price(step)}."]
+    if review.forgoes_later_viewings(known, step) {
+      lines.append(["That's more than the next viewing would add after its fee.", later_viewings])
+    }
+
+    paragraphs.push(lines)
+  }
+
+  paragraphs
+}
+
+fn figures(known: Knowledge, house: Size) -> Text {
+  entry = known.listings[house]
+  opening = "Its cutoff is {cutoff(known, house)}"
+  best = known.best() else return "{opening}, and its fee is {money(entry.fee)}."
+  gain = look.exact_money(expert.gain_cents(entry.odds, known.value_of(best)))
+  "{opening}. It would add {gain} on average, for a {money(entry.fee)} fee."
+}
+
+fn price(step: Step) -> Text {
+  if step.loss == 0 { "is sound" } else { "loses {money(step.loss)} on average" }
 }
 
 fn name(known: Knowledge, house: Size) -> Text { known.listings[house].house.name }

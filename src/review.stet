@@ -91,7 +91,7 @@ pub fn Review.of(search: Search) -> Review? {
 }
 
 // This is given only what was known before the move, so how the move turned out can't affect it.
-fn judge(known: Knowledge, move: Move) -> Step {
+pub fn judge(known: Knowledge, move: Move) -> Step {
   match move {
     :view(house) => {
       loss = outlook(known).minus(outlook_of_viewing(known, house)).whole_dollars()

@@ -1,7 +1,7 @@
 // One family's search, and its debrief. This module knows nothing about the screen or the keys.
 import random { Rng }
 import ./catalog { Week }
-import ./coach { Tip }
+import ./coach { Advice, Tip }
 import ./expert
 import ./family { Family }
 import ./review { Review }
@@ -26,6 +26,8 @@ pub type Round {
   pub readonly is_coached: Bool = false,
   // The coach's tip, until the next viewing or booking.
   pub readonly tip: Tip? = none,
+  // The coach's advice, while that's open.
+  pub readonly advice: Advice? = none,
   pub readonly debrief: Debrief? = none,
   pub debrief_rows: DebriefRows = DebriefRows {},
 }
@@ -85,6 +87,13 @@ pub fn Round.ask_for_tip(edit self) {
   if not @shortlist.houses(@guests, @search.known).has(house) { @shortlist.clear() }
   @selected = house
 }
+
+pub fn Round.ask_for_advice(edit self) {
+  @is_coached = true
+  @advice = coach.advice(@search.known, @selected)
+}
+
+pub fn Round.close_advice(edit self) { @advice = none }
 
 // Books a house that was viewed, and opens the debrief at the player's worst move.
 pub fn Round.book(edit self, house: Size) {

@@ -1,6 +1,7 @@
 // The screen on which the player searches the catalog.
 import extra/term_ui as ui
 import extra/tui { Run, Style }
+import ./advice_dialog
 import ./commentary
 import ./family { Family }
 import ./filter_bar
@@ -25,7 +26,7 @@ fn heading(column: Column, house_count: Str) -> ui.TableColumn {
   }
 }
 
-// Returns true if q was pressed in the booking dialog, which keeps every key from the caller.
+// Returns true if q was pressed in a dialog, which keeps every key from the caller.
 pub fn show(edit state: Round) -> Bool {
   introduce(state.guests, state.is_coached)
   if filter_bar.show(edit state.shortlist, state.guests) { state.selected = none }
@@ -51,7 +52,9 @@ pub fn show(edit state: Round) -> Bool {
   }
 
   if ui.is_pressed(:char('t'), help: "tip") { state.ask_for_tip() }
+  if ui.is_pressed(:char('a'), help: "advice") { state.ask_for_advice() }
 
+  if state.advice is some(advice) { return advice_dialog.show(edit state, advice) }
   state.booking_row is some(row) and booking_dialog(edit state, row)
 }
 

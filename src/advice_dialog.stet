@@ -1,0 +1,31 @@
+// The coach's advice, which a opens over the search screen.
+import extra/term_ui as ui
+import ./coach { Advice }
+import ./commentary
+import ./look { strong }
+import ./round { Round }
+
+// Wide enough that no sentence is broken.
+const width = 76
+
+// Returns true if q was pressed. The screen has to stay drawn behind this, or its table would
+// forget its scrolling.
+pub fn show(edit state: Round, advice: Advice) -> Bool {
+  var wants_to_quit = false
+  ui.dialog("advice", "The coach's advice", width: :fixed(width), gap: 1, () => {
+    for lines in commentary.advice_paragraphs(state.search.known, advice) {
+      ui.column(
+        () => for at, line in lines {
+          ui.text(line, style: if at == 0 { strong } else { look.plain })
+        }
+      )
+    }
+
+    if ui.is_pressed(:escape, help: "go back") { state.close_advice() }
+    wants_to_quit = ui.is_pressed(:char('q'), help: "quit")
+    _ = ui.is_pressed(:char('z'), mods: :ctrl)  // Left alone, it would suspend the game.
+    ui.key_help()
+  })
+
+  wants_to_quit
+}

@@ -1,0 +1,124 @@
+// These tests play the game by its keys, with no terminal.
+import ./player { Player, down, escape, home, lines_of, words_of }
+
+// Returns the lines of the open advice, without its keys or the screen around it.
+fn advice_in(screen: Str) -> List<Text> {
+  lines = screen.lines()
+  top = lines.find_where(line => line.contains("The coach's advice")) else panic("it isn't open")
+  keys = lines.find_where(line => line.contains("│ escape go back  q quit")) else panic("no keys")
+  lines[top + 1..keys]
+    .map(line => words_of(line.split_text("│").list()[1]))
+    .filter(line => not line.is_empty())
+}
+
+test "the advice prices the best move, the highlighted house and booking now" {
+  var player = Player.new(11)
+  screen = player.press("fv{down}a")
+  expect advice_in(screen) == [
+    "Best move: View Wren Loft",
+    "Its cutoff is $1,060. It would add $126 on average, for a $10 fee.",
+    "Highlighted: Clover Rest",
+    "Its cutoff is $795. It would add $80 on average, for a $45 fee.",
+    "Viewing it now loses $25 on average.",
+    "Booking Anchor House now loses $257 on average.",
+    "That's more than the next viewing would add after its fee.",
+    "The rest comes from later viewings.",
+  ]
+
+  expect screen.contains("coached") and player.press("v\rbt") == screen
+  expect player.press("q").contains("Quit this season?")
+  expect player.press(escape) == screen
+  _ = player.press(escape)
+  expect lines_of(player.press("vb{down}\r"))[21] == "You $945 -$65 -$216 -$49 $615 coached"
+}
+
+test "before any viewing, there's nothing to add to or to book, and q quits at once" {
+  var player = Player.new(11)
+  expect advice_in(player.press("ta")) == [
+    "Best move: View Anchor House",
+    "Its cutoff is $1,290, and its fee is $10.",
+    "Highlighted: Anchor House",
+    "Its cutoff is $1,290, and its fee is $10.",
+    "Viewing it now is sound.",
+  ]
+
+  _ = player.press("q")
+  expect player.session.has_quit()
+}
+
+test "the advice says when to stop, though a tip still names a house" {
+  var player = Player.new(11)
+  expect advice_in(player.press("tv".repeat(5) + "a")) == [
+    "Best move: View Saltwind Nook",
+    "Its cutoff is $910. It would add $61 on average, for a $60 fee.",
+    "Booking Rowan Nook now loses $1 on average.",
+  ]
+
+  known = copy player.state.round.search.known
+  expect known.viewings.map(viewing => known.listings[viewing.house].house.name)
+    == ["Anchor House", "Wren Loft", "Rowan Nook", "Ivy Nook", "Marram Nook"]
+
+  _ = player.press(escape)
+  expect player.press("tv").contains("★ Saltwind Nook $1,510")
+  expect player.press("t").contains("If you look on, try Clover Rest.")
+  expect advice_in(player.press("a")) == [
+    "Best move: Book Saltwind Nook",
+    "Highlighted: Clover Rest",
+    "Its cutoff is $795. It would add $0 on average, for a $45 fee.",
+    "Viewing it now loses $45 on average.",
+    "Booking Saltwind Nook now is sound.",
+  ]
+
+  _ = player.press(escape)
+  expect lines_of(player.press("vb\r"))[21] == "You $945 $0 -$45 +$360 $1,260 coached"
+}
+
+test "the advice is about all forty houses, even if no house passes the filters" {
+  var player = Player.new(11)
+  first = advice_in(player.press("vb\rna"))
+  _ = player.press(escape)
+  expect player.press("dlpsw").contains("No house passes")
+  expect advice_in(player.press("a")) == first[..2] and first[0].starts_with("Best move: View ")
+
+  _ = player.press(escape)
+  screen = player.press("c" + "v{down}".repeat(40) + "t")
+  expect screen.contains("Nothing is left to view.")
+  star = lines_of(screen)[22].words().list()[1..3].join(" ")
+  expect advice_in(player.press("a")) == ["Best move: Book {star}", "Booking {star} now is sound."]
+}
+
+test "a season with one tip and one piece of advice has two coached families" {
+  var player = Player.new(11)
+  _ = player.press("tvb\rna{escape}")
+  lines = lines_of(player.press("vb\rn".repeat(5)))
+  expect lines.filter(line => line.contains("coached")) == lines[5..7]
+  expect lines[12].starts_with("You $5,741 -$216 -$4,032 ") and lines[12].ends_with(" $1,380")
+  expect lines.has("Your rank, with coaching for 2 of 6 families: tourist.")
+  expect not player.press("p").contains("coached")
+}
+
+test "a season in which the coach's keys are pressed where they do nothing isn't coached" {
+  var player = Player.new(11), unaided = Player.new(11)
+  expect player.press("vbta\rtan".repeat(6)) == unaided.press("vb\rn".repeat(6))
+}
+
+test "making the coach's best move every time ties with the expert" {
+  var player = Player.new(11)
+  while not player.state.is_over() {
+    best_move = advice_in(player.press("a"))[0]
+    _ = player.press(escape)
+    listings = copy player.state.round.search.known.listings
+    if listings.find_where(entry => best_move == "Best move: View {entry.house.name}") is some(at) {
+      _ = player.press("{home}{down.repeat(at)}v")
+    } else {
+      _ = player.press("b")
+      expect player.selected_row().starts_with(best_move.trim_prefix("Best move: Book "))
+      _ = player.press("\rn")
+    }
+  }
+
+  screen = player.press("")
+  expect lines_of(screen)[12] == "You $5,741 $0 $0 +$269 $6,010"
+  expect screen.contains("You tied with the expert.") and not screen.contains("Work on")
+  expect screen.contains("Your rank, with coaching for 6 of 6 families: the expert's equal.")
+}
