@@ -1,5 +1,7 @@
 // These tests play the game by its keys, with no terminal.
-import ./player { Player, down, escape, home, lines_of, words_of }
+import random
+import extra/tui
+import ./player { Player, clicks, down, escape, every_key, home, lines_of, words_of }
 
 // Returns the lines of the open advice, without its keys or the screen around it.
 fn advice_in(screen: Str) -> List<Text> {
@@ -121,4 +123,53 @@ test "making the coach's best move every time ties with the expert" {
   expect lines_of(screen)[12] == "You $5,741 $0 $0 +$269 $6,010"
   expect screen.contains("You tied with the expert.") and not screen.contains("Work on")
   expect screen.contains("Your rank, with coaching for 6 of 6 families: the expert's equal.")
+}
+
+test "no other key or click does anything, and Esc goes back to just where I was" {
+  set_time_limit(120s)
+  var player = Player.new(11)
+  _ = player.press("t" + each("", "vuoo{down.repeat(15)}\x1b[A", "vt", "vrdlpsw"))
+  (state, before) = (copy player.state, player.frame().runs())
+  open = player.send(:key(:char('a'), :plain)).runs()
+  for event in every_key() + clicks() + [tui.Event.paste("v")] {
+    if event is not :key(:char('q') | :escape, :plain) { expect player.send(event).runs() == open }
+  }
+
+  expect player.send(:key(:escape, :plain)).runs() == before
+  expect player.state == state and not player.session.has_quit()
+}
+
+// Returns the mark that the debrief should give a move, from the advice's line that begins `start`.
+fn promised_mark(advice: [Text], start: Str) -> Text {
+  line = advice.first_where(each => each.starts_with(start)) else panic("it isn't priced")
+  if line.ends_with(" now is sound.") { return "sound" }
+  (_, some(loss)) = line.cut_text(" now loses ") else panic("it has no price")
+  "-{loss.trim_suffix(" on average.")}"
+}
+
+test "each loss that the advice gives is what the debrief then charges" {
+  set_time_limit(120s)
+  seed = each(1..=40)
+  var player = Player.new(u64(seed)), rng = random.new(seed), marks = List<Text>()
+  _ = player.press("vb\rn".repeat(rng.below(6)) + "o".repeat(rng.below(4)))
+  for _ in 0..rng.between(1, 10) {
+    _ = player.press(if rng.below(2) == 0 { "t" } else { "{home}{down.repeat(rng.below(40))}" })
+    is_unseen = not player.selected_row().contains("paid")
+    advice = advice_in(player.press("a"))
+    expect advice.any(line => line.starts_with("Highlighted")) == is_unseen
+    if is_unseen { marks.push(promised_mark(advice, "Viewing it")) }
+    _ = player.press(escape)
+    _ = player.press("v")
+  }
+
+  last_advice = advice_in(player.press("a"))
+  marks.push(promised_mark(last_advice, "Booking"))
+  _ = player.press(escape)
+  debrief = player.press("b\r\x1b[F")
+  for at, mark in marks {
+    expect debrief.lines()[4 + at].split_text("││").list()[0].words().last() == mark
+  }
+
+  later = "The rest comes from later viewings."
+  expect words_of(debrief).contains(later) == last_advice.has(later)
 }

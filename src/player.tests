@@ -1,6 +1,6 @@
 // Plays the game by its keys, with no terminal.
 import extra/term_ui as ui
-import extra/tui { Event, Frame }
+import extra/tui { Event, Frame, Key, Mods, MouseAction, MouseEvent }
 import ./expert
 import ./game { Game }
 import ./review { Ledger }
@@ -43,6 +43,32 @@ pub fn Player.send(edit self, event: Event) -> Frame {
 pub fn Player.events(edit self) -> List<Event> {
   _ = @frame()
   @session.active_events().filter(event => event is not :key(:char('q'), _))
+}
+
+// Every key but Ctrl-C, alone and with Shift, Alt or Ctrl, whether or not a screen lists it.
+pub fn every_key() -> List<Event> {
+  var keys: List<Key> = [:enter, :tab, :backspace, :escape, :up, :down, :left, :right]
+  keys.append([:home, :end, :page_up, :page_down, :insert, :delete, :function(1)])
+  for byte in u8(32)..127 { keys.push(:char(Char(byte))) }
+  held: List<Mods> = [:plain, :shift, :alt, :ctrl]
+  keys
+    .flat_map(key => held.map(mods => Event.key(key, mods)))
+    .filter(event => event is not :key(:char('c'), :ctrl))
+}
+
+// Clicks and turns of the wheel on every row, inside a dialog and on both sides of it.
+pub fn clicks() -> List<Event> {
+  actions: List<MouseAction> = [:press(:left), :release(:left), :scroll_up, :scroll_down]
+  var events = List<Event>()
+  for row in 0..24 {
+    for column in [2, 6, 45, 78] {
+      for act in actions {
+        events.push(:mouse(MouseEvent { act, column, row, mods: :plain }))
+      }
+    }
+  }
+
+  events
 }
 
 // Houses this family by the expert's moves, and returns the debrief.

@@ -1,7 +1,7 @@
 // These tests play the game by its keys, with no terminal.
 import random
-import extra/tui { Event, Key, Mods, MouseAction, MouseEvent }
-import ./player { Player, down, escape, lines_of, right }
+import extra/tui { Event }
+import ./player { Player, clicks, down, escape, every_key, lines_of, right }
 
 const question = "Quit this season? It isn't saved."
 const whole_season = "vb\rn".repeat(6)
@@ -13,6 +13,8 @@ const scenes: List<Text> = [
   "v?",
   "vuoo{down.repeat(15)}\x1b[A",
   "vrdlpsw",
+  "vt",
+  "v{down}a",
   "v{down}vb{down}",
   "v{down}".repeat(15) + "b{down.repeat(12)}\x1b[A",
   "vb\r",
@@ -22,32 +24,6 @@ const scenes: List<Text> = [
   "vb\rn?",
   last_debrief,
 ]
-
-// Every key but Ctrl-C, alone and with Shift, Alt or Ctrl, whether or not a screen lists it.
-fn every_key() -> List<Event> {
-  var keys: List<Key> = [:enter, :tab, :backspace, :escape, :up, :down, :left, :right]
-  keys.append([:home, :end, :page_up, :page_down, :insert, :delete, :function(1)])
-  for byte in u8(32)..127 { keys.push(:char(Char(byte))) }
-  held: List<Mods> = [:plain, :shift, :alt, :ctrl]
-  keys
-    .flat_map(key => held.map(mods => Event.key(key, mods)))
-    .filter(event => event is not :key(:char('c'), :ctrl))
-}
-
-// Clicks and turns of the wheel on every row, inside the question and on both sides of it.
-fn clicks() -> List<Event> {
-  actions: List<MouseAction> = [:press(:left), :release(:left), :scroll_up, :scroll_down]
-  var events = List<Event>()
-  for row in 0..24 {
-    for column in [2, 6, 45, 78] {
-      for act in actions {
-        events.push(:mouse(MouseEvent { act, column, row, mods: :plain }))
-      }
-    }
-  }
-
-  events
-}
 
 fn is_answer(event: Event) -> Bool { event is :key(:char('y') | :escape, :plain) }
 

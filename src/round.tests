@@ -93,6 +93,20 @@ test "nor does the question that q asks, or going back from it" {
   player.expect_no_leak(start, turns, edit rng)
 }
 
+test "nor does the coach" {
+  seed = each(1..=8)
+  start = Player.new(u64(seed))
+  keys: List<Key> = [:char('v'), :down, :char('v'), :char('u'), :char('v'), :char('f'), :char('v')]
+  asking: List<Key> = [:char('a'), :escape, :char('t'), :char('a'), :escape]
+  var player = copy start, rng = random.new(seed), turns = List<Turn>()
+  for key in asking + keys.flat_map(move => [move] + asking) {
+    turns.push(player.try_turn(:key(key, :plain)) else panic("none of these books"))
+  }
+
+  expect player.state.round.search.known.viewings.size == 4
+  player.expect_no_leak(start, turns, edit rng)
+}
+
 test "nor does any other key or click, for any family" (seed: u64) {
   set_time_limit(120s)
   var start = Player.new(seed), rng = random.new(seed), turns = List<Turn>()

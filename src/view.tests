@@ -255,7 +255,7 @@ test "a search of every house can be reviewed, with nothing cut off" {
 
 test "a screen of any size can be drawn" (columns: u8, rows: u8) {
   var player = Player.new(1)
-  _ = player.press(each("", "?", "vb", "vb\r", "vb\rn".repeat(6)))
+  _ = player.press(each("", "?", "vt", "v{down}a", "vb", "vb\r", "vb\rn".repeat(6)))
   player.session.resize((Int(columns), Int(rows)))
   _ = player.frame()
 }
@@ -302,6 +302,8 @@ const scenes: List<Text> = [
   "rdlpswu",
   "v{down}v{down}",
   "v{down}vb",
+  "tvt",
+  "v{down}a",
   "vb\r",
   "vb\rn",
   "vb\rn".repeat(6),
