@@ -5,7 +5,7 @@ import ./look { accent }
 const topics: List<(Text, Text)> = [
   (
     "The job",
-    "Find each family a house. You score what the house is really worth to them, less every viewing fee. You can book only a house that you've viewed.",
+    "Find each family a house. You score what it's really worth to them, less every fee. You can book only a house you've viewed.",
   ),
   (
     "The odds",
@@ -17,7 +17,15 @@ const topics: List<(Text, Text)> = [
   ),
   (
     "The expert",
-    "It searches the same houses at the same fees, highest cutoff first, and never peeks. Par is what it scores on average. Judgment is what your choices lost on average, given what you knew. The rest is luck.",
+    "It searches the same houses at the same fees, highest cutoff first, and never peeks. Par is what it scores on average.",
+  ),
+  (
+    "Judgment",
+    "What your moves lost on average, given what you knew. Choosing is trying or booking the wrong house. Stopping is looking on too late, or booking too soon, which gives up later viewings. The season's end says which to work on. Luck is the rest of a score.",
+  ),
+  (
+    "The coach",
+    "It's free, and knows only what you do. Once you ask, the family is marked as coached, and your rank says so.",
   ),
 ]
 
@@ -26,12 +34,19 @@ const keys: List<(Text, Text)> = [
   ("r d l p s w", "filter for room, dogs, level access, pool, sea view, Wi-Fi."),
   ("u", "hides the houses with no upside over your best so far."),
   ("f c o", "filter for the family's needs, clear, and change the order."),
+  ("t", "gives the coach's tip: the unseen house with the highest cutoff."),
+  ("a", "opens its advice: the best move, and what yours would lose."),
 ]
 
+// With fewer rows than this, there's no room for a blank line after each topic.
+const rows_for_gaps = 28
+
 pub fn show() {
-  ui.column(height: :fill, gap: 1, padding: (1, 0), () => {
-    for (title, text) in topics { entry(title, text) }
-    ui.column(() => for (key, meaning) in keys { entry(key, meaning) })
+  ui.with_size((_, rows) => {
+    ui.column(height: :fill, gap: Int(rows >= rows_for_gaps), padding: (1, 0), () => {
+      for (title, text) in topics { entry(title, text) }
+      ui.column(() => for (key, meaning) in keys { entry(key, meaning) })
+    })
   })
 }
 
