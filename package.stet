@@ -12,3 +12,5 @@ limits src/main.stet
   // this, and only src/round.tests would catch that.
   only src/round may use src/expert.play
   only src/round, src/expert may use src/search.Search.view
+  // A round marks its family as coached, so no screen may ask the coach directly.
+  only src/round may use src/coach.tip, src/coach.advice

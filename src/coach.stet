@@ -2,7 +2,8 @@
 // fee nor give away a house's truth.
 import ./expert { Move }
 import ./knowledge { Knowledge }
-import ./review { Step }
+import ./review { Review, Step }
+import ./search { Search }
 
 // `look_at` holds a position in the catalog.
 pub type Tip = look_at(Size) | nothing_left
@@ -18,6 +19,13 @@ pub data Advice { best_move: Move, viewing: Step?, booking: Step? }
 
 // The moves are priced by the debrief's own judge, so the two can't disagree.
 pub fn advice(known: Knowledge, highlighted: Size?) -> Advice {
+  claim result.best_move == expert.advise(known)
+  claim if highlighted is some(house) and not known.has_viewed(house) {
+    result.viewing == review.judge(known, :view(house))
+  }
+
+  claim if known.best() is some(best) { result.booking == review.judge(known, :book(best.house)) }
+
   Advice {
     best_move: expert.advise(known),
     viewing: if highlighted is some(house) and not known.has_viewed(house) {
@@ -26,5 +34,19 @@ pub fn advice(known: Knowledge, highlighted: Size?) -> Advice {
       none
     },
     booking: known.best().map(best => review.judge(known, :book(best.house))),
+  }
+}
+
+// **No surprises.** However a search goes on, its debrief charges each viewing, and a booking of
+// the best house, just what the advice said with the viewings that came before it.
+pub proof fn debrief_charges_as_advised(search: Search, at: Size, highlighted: Size?) {
+  claim if Review.of(search) is some(debrief) and search.known.viewings.get(at) is some(viewing) {
+    if advice(search.known.after(at), viewing.house) returns given {
+      given.viewing == debrief.steps[at]
+    }
+  }
+
+  claim if Review.of(search) is some(debrief) and search.booked == search.known.best() {
+    if advice(search.known, highlighted) returns given { given.booking == debrief.steps.last() }
   }
 }

@@ -59,6 +59,7 @@ pub fn Review.of(search: Search) -> Review? {
       and review.ledger.loss == review.steps.sum(step => step.loss)
       and review.ledger.too_soon == review.steps.sum(step => step.too_soon)
       and review.ledger.too_late == review.steps.sum(step => step.too_late)
+      and review.ledger.too_soon + review.ledger.too_late <= review.ledger.loss
   }
 
   // **Luck is never judgment.** Par comes from the listings alone, and each move is judged on the
@@ -76,7 +77,13 @@ pub fn Review.of(search: Search) -> Review? {
   score = try search.score()
   booked = try search.booked
   var steps = List<Step>()
-  for at, viewing in known.viewings { steps.push(judge(known.after(at), :view(viewing.house))) }
+  for at, viewing in known.viewings {
+    invariant steps.sum(step => step.too_soon) + steps.sum(step => step.too_late)
+      <= steps.sum(step => step.loss)
+
+    steps.push(judge(known.after(at), :view(viewing.house)))
+  }
+
   steps.push(judge(known, :book(booked.house)))
 
   ledger = Ledger {
@@ -92,6 +99,23 @@ pub fn Review.of(search: Search) -> Review? {
 
 // This is given only what was known before the move, so how the move turned out can't affect it.
 pub fn judge(known: Knowledge, move: Move) -> Step {
+  // No part of a loss is counted twice, so choosing is never a gain.
+  claim result.move == move and result.too_soon + result.too_late <= result.loss
+
+  // A viewing's loss is all stopping if the best move was to book, and otherwise all choosing.
+  claim if move is :view(_) {
+    result.too_soon == 0
+      and result.too_late == if expert.advise(known) is :book(_) { result.loss } else { 0 }
+  }
+
+  // A booking's choosing is how far its house falls short of the best one seen.
+  claim if move is :book(house)
+      and known.viewing_of(house) is some(booked)
+      and known.best() is some(best) {
+    result.too_late == 0
+      and result.loss - result.too_soon == known.value_of(best) - known.value_of(booked)
+  }
+
   match move {
     :view(house) => {
       loss = outlook(known).minus(outlook_of_viewing(known, house)).whole_dollars()

@@ -39,6 +39,11 @@ pub type Round {
       and both.player.ledger.score == @search.score()
       and both.expert.known.listings == @search.known.listings
   }
+  // **Never unaided.** The coach's answer is there only for a coached family, which stays coached.
+  claim if @tip is not none or @advice is not none { @is_coached }
+  claim every method {
+    if old @is_coached { @is_coached }
+  }
   // **Fixed quality.** A round keeps the houses that it was dealt, and no fee is ever refunded.
   claim every method {
     @search.has_same_houses(old @search)
@@ -50,6 +55,7 @@ pub fn Round.new(guests: Family, week: Week, edit rng: Rng) -> Round {
   claim result.search.known.viewings.is_empty() and result.search.booked is none
   claim identical(result, Round { guests, week, search: result.search })
   claim result.shortlist.filters.is_empty() and result.selected is none
+  claim not result.is_coached
 
   // Its catalog is one for this week and this family.
   claim every entry in result.search.known.listings {
@@ -65,6 +71,8 @@ pub fn Round.new(guests: Family, week: Week, edit rng: Rng) -> Round {
 
 // Pays to see a house. It does nothing if the house was seen already or one is booked.
 pub fn Round.view(edit self, house: Size) {
+  claim @is_coached == old @is_coached
+
   // It charges for the house that was asked for, and no other.
   claim @search.booked == old @search.booked
   claim if @search.booked is none and not (old @search).known.has_viewed(house) {
@@ -80,6 +88,15 @@ pub fn Round.view(edit self, house: Size) {
 
 // Highlights the house that the coach would try next, and clears the filters if they hide it.
 pub fn Round.ask_for_tip(edit self) {
+  // **A free coach.** Asking views nothing and books nothing.
+  claim @search == old @search and @is_coached
+  claim @shortlist.order == old @shortlist.order
+  claim if expert.next_in_line(@search.known) is some(house) {
+    @tip == :look_at(house) and @selected == house
+  } else {
+    @tip == :nothing_left and @selected == old @selected and identical(@shortlist, old @shortlist)
+  }
+
   tip = coach.tip(@search.known)
   @is_coached = true
   @tip = tip
@@ -89,14 +106,24 @@ pub fn Round.ask_for_tip(edit self) {
 }
 
 pub fn Round.ask_for_advice(edit self) {
+  // It's worked out from the listings and the viewings so far, and changes nothing but the mark.
+  claim @advice == coach.advice(@search.known, @selected)
+  claim identical(self, Round { ..old self, is_coached: true, advice: @advice })
+
   @is_coached = true
   @advice = coach.advice(@search.known, @selected)
 }
 
-pub fn Round.close_advice(edit self) { @advice = none }
+pub fn Round.close_advice(edit self) {
+  claim identical(self, Round { ..old self, advice: none })
+
+  @advice = none
+}
 
 // Books a house that was viewed, and opens the debrief at the player's worst move.
 pub fn Round.book(edit self, house: Size) {
+  claim @is_coached == old @is_coached
+
   // It books the house that was asked for, at no charge, and a booking is final.
   claim @search.known == old @search.known
   claim if old @search.booked is none and @search.known.has_viewed(house) {
