@@ -39,11 +39,11 @@ proof fn surplus_is_greatest_lead(
   Cutoff { cents, percent } = in_hand
   (low, middle, high) =
     (poor.value * percent - cents, fair.value * percent - cents, great.value * percent - cents)
-  prove low <= middle <= high
+  prove low <= middle <= high  // So the outcomes that count are the top few.
 
   // Each candidate's lead adds one more outcome's excess, which helps only if that's above zero.
   prove lead(one, in_hand) == great.percent * high - 100 * entry.fee * percent
-  prove lead(two, in_hand) == lead(one, in_hand) + fair.percent * middle
+  prove lead(two, in_hand) == lead(one, in_hand) + fair.percent * middle  // Fair counts too.
   prove lead(three, in_hand) == lead(two, in_hand) + poor.percent * low
 }
 
