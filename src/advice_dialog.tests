@@ -139,6 +139,11 @@ test "no other key or click does anything, and Esc goes back to just where I was
   expect player.state == state and not player.session.has_quit()
 }
 
+test "keys that are typed ahead don't get past the advice" {
+  var player = Player.new(11), patient = Player.new(11)
+  expect player.press("vav\rbtd") == patient.press("va") and player.state == patient.state
+}
+
 // Returns the mark that the debrief should give a move, from the advice's line that begins `start`.
 fn promised_mark(advice: [Text], start: Str) -> Text {
   line = advice.first_where(each => each.starts_with(start)) else panic("it isn't priced")

@@ -1,5 +1,6 @@
 // Plays the longest possible season in the built program, PROGRAM, on a terminal of its own: every
-// house is viewed for every family, and q is pressed by mistake before each booking.
+// house is viewed for every family, and q is pressed by mistake before each booking. Then it plays
+// another, in which the coach is asked for a tip and for advice before every viewing.
 import exec
 import net
 import settings
@@ -47,7 +48,26 @@ fn main() {
     terminal.add("n".bytes)
   }
 
-  wait_for(terminal, edit screen, "Your rank")
+  wait_for(terminal, edit screen, "Your rank, on judgment alone")
+  terminal.add("p".bytes)
+  for family in 1..=6 {
+    wait_for(terminal, edit screen, "Family {family} of 6")
+    for _ in 0..40 {
+      terminal.add("ta".bytes)
+      wait_for(terminal, edit screen, "Viewing it now")
+      wait_for(terminal, edit screen, "\nescape go back")
+      terminal.add("\x1b".bytes)
+      wait_for(terminal, edit screen, "f fit needs")
+      terminal.add("v".bytes)
+      wait_for(terminal, edit screen, "you found")
+    }
+
+    terminal.add("t".bytes)
+    wait_for(terminal, edit screen, "Nothing is left to view.")
+    terminal.add("b\rn".bytes)
+  }
+
+  wait_for(terminal, edit screen, "Your rank, with coaching for 6 of 6 families")
   terminal.add("q".bytes)
 
   // Read to the end, since it can't end while the terminal's buffer is full.
