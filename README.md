@@ -12,6 +12,16 @@ of the same houses is set beside yours, each move is explained, and your score i
 - **Judgment** is what your moves lost on average, given what you knew when you made them.
 - **Luck** is the rest.
 
+Judgment is shown as two columns, which add up to it:
+
+- **Stopping** is what a viewing lost when the best move was to book (too late), and what booking your
+  best house would have lost at the time that you booked (too soon).
+- **Choosing** is the rest: trying the wrong house, or booking a worse one than your best.
+
+The end of a season says which of the two to work on. Stopping too soon can lose more than the next
+viewing would add after its fee, since you give up the viewings after it too. The game then says
+"The rest comes from later viewings."
+
 ## Playing
 
     stet build
@@ -29,6 +39,7 @@ It needs a terminal of at least 80 columns by 24 rows, and saves nothing.
 | `r` `d` `l` `p` `s` `w` | Filters for room for the party, dogs, level access, a pool, a sea view, Wi-Fi |
 | `u` | Hides the unseen houses that can't beat your best |
 | `f`, `c`, `o` | Filters for the family's needs, clears the filters, changes the order |
+| `t`, `a` | Asks the coach for a tip, or for advice |
 | ← → | Switches between your moves and the expert's |
 | `n`, `p` | Goes on to the next family, plays another season |
 | `q` | Quits. If a season is under way it asks first: `y` quits, and Esc goes back |
@@ -36,6 +47,19 @@ It needs a terminal of at least 80 columns by 24 rows, and saves nothing.
 A season is under way from its first paid viewing until the end-of-season screen. The question shows
 its seed, so that you can play the same houses again. In a window that's too small, `q` quits without
 asking, and Ctrl-C always does.
+
+## The coach
+
+A house's *cutoff* is the amount in hand at which viewing it just breaks even. The coach works that
+out for you on the search screen. It's free, and knows only the listings and your own viewings.
+
+- `t` highlights the unseen house with the highest cutoff, even if it isn't worth its fee, so the
+  stopping is still up to you. If your filters hide that house, they're cleared.
+- `a` gives the best move among all forty houses, and what you'd lose by viewing the highlighted house
+  or by booking your best one now. Esc goes back.
+
+Once either key has answered, that family is marked "coached" on its search screen, in its debrief and
+in the season's table, and your rank says how many families were. Nothing is scored differently.
 
 ## What's proved
 
@@ -64,6 +88,19 @@ crashes or hangs is only tested.
 - **No hindsight.** Par depends only on the listings, and a move's loss only on those, the move and
   the viewings before it. Par, judgment and luck add up to the score. That par and the losses are the
   right amounts is only tested.
+- **Choosing and Stopping** add up to judgment, and neither is ever a gain. A viewing's loss is all
+  Stopping if the expert would have booked, and otherwise all Choosing. A booking's Choosing is how far
+  its house falls short of the best one seen.
+- **A free coach.** Asking a round for a tip or advice views nothing and books nothing. The answer is
+  worked out from the listings, the viewings so far and the highlight, and nothing else. A tip is the
+  unseen house with the highest cutoff, and the earlier one in a tie. The advice's best move is the
+  expert's. That a tip's house is then on the screen is only tested.
+- **No surprises.** The debrief charges each viewing, and a booking of the best house, exactly what
+  the advice gives for it with the viewings before it. That the screens show those figures is only
+  tested.
+- **Coached stays coached.** A family starts uncoached. Asking the coach marks it, and viewing or
+  booking never changes the mark, which goes with it into the season's record. The compiler lets
+  nothing but a round ask the coach. That the screens and the rank show the mark is only tested.
 - **The catalog** has forty houses, with fees in their week's range, and at least six that miss none
   of the family's needs. The ranges themselves, and how missed needs are counted, are only tested.
 - **Asking first.** The function that answers `q` opens the question, and doesn't quit, whenever a fee
@@ -81,14 +118,17 @@ crashes or hangs is only tested.
 - That filters are free, and that no key or click changes a house or undoes a move.
 - That in a window that's large enough, no single key but Ctrl-C ends a season that's under way. That
   the question takes only `y`, Esc and Ctrl-C, shows the right seed, and changes nothing if you go back.
-- That before a booking no screen gives away an unseen house, including the help, the booking dialog
-  and the question. Games are replayed in worlds where every unseen house is different.
-- The figures on the screens: the table, the house panel, the booking dialog, the debrief and its
-  explanations, the title bar, and the season's totals, verdict and rank.
+- That before a booking no screen gives away an unseen house, including the help, the booking dialog,
+  the coach and the question. Games are replayed in worlds where every unseen house is different.
+- That the advice takes only Esc, `q` and Ctrl-C, and that Esc goes back to just where you were.
+- The figures on the screens: the table, the house panel, the booking dialog, the advice, the debrief
+  and its explanations, the title bar, and the season's totals, verdict, rank and what to work on.
+- When the advice and the debrief mention later viewings.
 - The smaller rules in NOTES.md, apart from what's proved above.
 - That the catalogs reward judgment. Ignoring the fees, and viewing by best average or by best case
   until a house is great, loses over $100 a family, as does stopping after one such viewing or three.
-- A whole season in the built program, with every house viewed.
+- Two whole seasons in the built program, with every house viewed. In one, the coach is asked before
+  every viewing.
 
 ## What's checked as it runs
 
