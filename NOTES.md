@@ -1,7 +1,10 @@
 # Notes
 
 ## Open questions
-None.
+- Is this how a coached season's line should read when I quit? The ticket for those lines doesn't
+  mention the coach, but its wording would pass coached work off as my own, against rule 12. So if a
+  family that I housed was coached, the line ends "My rank, with coaching for 2 of 6 families:
+  tourist.", or with fewer than six housed, "With coaching for 1 of 2 families."
 
 ## Rules that must always hold
 1. A house's true quality is fixed before I start looking. Nothing that I do changes it.
@@ -24,6 +27,9 @@ None.
     next.
 12. A coached family or season is never shown as my own unaided work.
 13. Choosing and Stopping add up to Judgment exactly.
+14. When I quit, every season in which I've housed a family is printed exactly once.
+15. A printed line's seed deals the houses that I played in that season, and its two amounts are the
+    ones that the title bar last showed for it.
 
 ## Other rules
 - Any house that was viewed may be booked, even one that misses a need. A booking is final, and a
@@ -59,3 +65,7 @@ None.
 - Another season uses the next seed, and the largest seed is followed by 0.
 - In a window that's too small, the game pauses and only quitting works. There `q` quits at once.
   If the question was open, `y` and Esc do nothing until the window is large enough to show it again.
+- A family that I'm still searching for doesn't mark a printed line as coached, since it counts for
+  nothing there.
+- The lines are printed after a signal such as SIGTERM too, if the terminal is still there. If they
+  can't be written, the game says so on standard error, and its exit status is the same.
