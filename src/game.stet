@@ -10,6 +10,9 @@ pub const weeks: List<Week> = [:quiet, :usual, :peak, :peak, :usual, :quiet]
 
 pub data Placement { family_name: Text, player: Ledger, expert: Ledger, is_coached: Bool }
 
+// How a season went. It covers just the families that were housed, of whom `coached` were coached.
+pub data Summary { seed: u64, families: Size, coached: Size, player: Ledger, expert: Ledger }
+
 pub type Game {
   pub readonly seed: u64,
   // The rounds before this one, or all of them once the season is over.
@@ -84,6 +87,19 @@ pub fn Game.totals(self) -> (Ledger, Ledger) {
   }
 
   (player, expert)
+}
+
+// Sums up this season so far, or returns none if nobody has been housed.
+pub fn Game.summary(self) -> Summary? {
+  var families = @past.size, coached = @past.count(placement => placement.is_coached)
+  if not @is_over() and @round.debrief is not none {
+    families += 1
+    if @round.is_coached { coached += 1 }
+  }
+
+  if families == 0 { return none }
+  (player, expert) = @totals()
+  Summary { seed: @seed, families, coached, player, expert }
 }
 
 // Every family that's been housed, including one whose debrief is still open.

@@ -45,6 +45,25 @@ test "a season is under way from its first viewing until its last debrief is lef
   }
 }
 
+test "a summary counts a family, its fees and its coaching from its booking, and just once" {
+  helped: List<Int> = each([], [0], [5], [1, 2, 4])
+  var state = Game.new(11), total = 0
+  expect state.summary() is none
+  for number in 0..6 {
+    before = state.summary()
+    if helped.has(number) { state.round.ask_for_tip() }
+    state.round.view(0)
+    expect state.summary() == before
+
+    total += state.house_family(2)
+    summary = state.summary() else panic("a family was housed")
+    expect summary.seed == 11 and summary.families == number + 1 and summary.player.score == total
+    expect summary.coached == helped.count(family => family <= number)
+    state.advance()
+    expect state.summary() == summary
+  }
+}
+
 test "a seed gives the same season however it's played" {
   var hasty = Game.new(5), thorough = Game.new(5)
   for _ in 0..6 {
