@@ -6,7 +6,8 @@ limits src/main.stet
   // Houses are dealt once for each family, so no screen can roll them again.
   only src/round may use src/search.Search.new, src/search.Search.from_rolls
   only src/game may use src/round.Round.new
-  only src/main, src/view may use src/game.Game.new
+  // A screen that made a new game would drop the earlier seasons' results.
+  only src/main may use src/game.Game.new
   // The expert's search gives houses away, so only a booking may start it. Nor may a screen view a
   // house in a copy of the search, which would cost nothing. A copy of the whole round gets past
   // this, and only src/round.tests would catch that.

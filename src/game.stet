@@ -18,6 +18,8 @@ pub type Game {
   // The rounds before this one, or all of them once the season is over.
   pub readonly past: List<Placement> = [],
   pub round: Round,
+  // The seasons before this one in which a family was housed, oldest first.
+  earlier: List<Summary> = [],
   pub shows_help: Bool = false,
   pub asks_to_quit: Bool = false,
 }
@@ -66,6 +68,9 @@ pub fn Game.advance(edit self) {
   if not @is_over() { @round = deal(@seed, @past.size) }
 }
 
+// Starts a season with the next seed, and keeps the results so far.
+pub fn Game.play_again(edit self) { self = Game { ..Game.new(@seed +% 1), earlier: @results() } }
+
 // Returns the player's total and the expert's, for every family that's been housed.
 pub fn Game.totals(self) -> (Ledger, Ledger) {
   // **Exact total.** Each family that's been housed counts once.
@@ -89,8 +94,15 @@ pub fn Game.totals(self) -> (Ledger, Ledger) {
   (player, expert)
 }
 
+// Returns every season of this run in which a family was housed, oldest first.
+pub fn Game.results(self) -> List<Summary> {
+  var seasons = copy @earlier
+  if @summary() is some(latest) { seasons.push(latest) }
+  seasons
+}
+
 // Sums up this season so far, or returns none if nobody has been housed.
-pub fn Game.summary(self) -> Summary? {
+fn Game.summary(self) -> Summary? {
   var families = @past.size, coached = @past.count(placement => placement.is_coached)
   if not @is_over() and @round.debrief is not none {
     families += 1

@@ -64,6 +64,25 @@ test "a summary counts a family, its fees and its coaching from its booking, and
   }
 }
 
+test "each season with a family housed stays in the results, once and in order" {
+  sizes = [each(0, 2, 6), each(0, 1, 6), each(0, 6)]
+  var state = Game.new(u64.max_value() - 1), expected = List<(u64, Size, Int)>()
+  for at, seed in [u64.max_value() - 1, u64.max_value(), 0] {
+    expect state.round.search == Game.new(seed).round.search
+    var total = 0
+    for _ in 0..sizes[at] {
+      total += state.house_family(1)
+      state.advance()
+    }
+
+    if sizes[at] > 0 { expected.push((seed, sizes[at], total)) }
+    results = state.results()
+    expect results.map(season => (season.seed, season.families, season.player.score)) == expected
+    state.play_again()
+    expect state.results() == results
+  }
+}
+
 test "a seed gives the same season however it's played" {
   var hasty = Game.new(5), thorough = Game.new(5)
   for _ in 0..6 {

@@ -54,7 +54,7 @@ fn current_screen(edit state: Game) {
 
   if state.is_over() {
     season_screen.show(state)
-    if ui.is_pressed(:char('p'), help: "play another season") { state = Game.new(state.seed +% 1) }
+    if ui.is_pressed(:char('p'), help: "play another season") { state.play_again() }
   } else if state.round.debrief is some(debrief) {
     review_screen.show(
       state.round.guests,
