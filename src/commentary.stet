@@ -1,6 +1,7 @@
-// Puts a review, and what the coach says, into words.
+// Puts a review, a season's result and what the coach says into words.
 import ./coach { Advice, Tip }
 import ./expert
+import ./game { Summary }
 import ./knowledge { Knowledge }
 import ./look { money }
 import ./review { Ledger, Review, Step }
@@ -37,6 +38,24 @@ pub fn rank_line(loss: Size, coached: Size, families: Size) -> Text {
     "Your rank, on judgment alone: {rank(loss)}."
   } else {
     "Your rank, with coaching for {coached} of {families} families: {rank(loss)}."
+  }
+}
+
+// The line that's left on the terminal for a season. It's plain text, for pasting.
+pub fn result_line(season: Summary) -> Text {
+  Summary { seed, families, coached, player, expert: rival } = season
+  scores = "me {money(player.score)}, the expert {money(rival.score)}"
+  opening = "Seed {seed}, {families} of {game.weeks.size} families: {scores}."
+  coaching = "coaching for {coached} of {families} families"
+  if families < game.weeks.size {
+    return if coached == 0 { opening } else { "{opening} With {coaching}." }
+  }
+
+  title = rank(per_family(player.loss, families))
+  if coached == 0 {
+    "{opening} My rank: {title}."
+  } else {
+    "{opening} My rank, with {coaching}: {title}."
   }
 }
 

@@ -1,3 +1,4 @@
+import ./commentary
 import ./listing { Grade, Listing }
 import ./player { Player }
 
@@ -124,8 +125,8 @@ test "fees rise to high season and fall again, and each catalog is for the famil
   expect fees.min() == lowest and fees.max() == highest
 }
 
-// Returns the last screen of a season with this much loss and luck in all.
-fn season_summary(loss: Size, luck: Int) -> Text {
+// Returns a player at the end of a season with this much loss and luck in all.
+fn after_season(loss: Size, luck: Int) -> Player {
   even = Ledger { par: 900, score: 900 }
   var player = Player.new(1)
   player.state.past = List.filled(6, Placement {
@@ -136,7 +137,7 @@ fn season_summary(loss: Size, luck: Int) -> Text {
   })
 
   player.state.past[2].player = Ledger { par: 900, loss, score: 900 - loss + luck }
-  player.press("")
+  player
 }
 
 test "a season is ranked by its loss for each family, whatever the luck" {
@@ -151,13 +152,16 @@ test "a season is ranked by its loss for each family, whatever the luck" {
     (6 * 200 + 1, "Poor", "tourist"),
   )
 
-  screen = season_summary(loss, each(-2000, 0, 2000))
+  var player = after_season(loss, each(-2000, 0, 2000))
+  screen = player.press("")
   expect screen.contains("{judgment} judgment,") and screen.contains("judgment alone: {rank}.")
+  expect commentary.result_line(player.state.results()[0]).ends_with(" My rank: {rank}.")
 }
 
 test "a season's luck is ordinary within $50 a family, and no further" {
   (luck, word) = each((-301, "bad"), (-300, "ordinary"), (300, "ordinary"), (301, "good"))
-  expect season_summary(each(0, 900), luck).contains("judgment, {word} luck.")
+  var player = after_season(each(0, 900), luck)
+  expect player.press("").contains("judgment, {word} luck.")
 }
 
 // A house that a season dealt, and how it turned out.
