@@ -1,12 +1,13 @@
 // one-more-viewing [--seed N]
 //
-// Runs the game on the terminal until the player quits.
+// Runs the game on the terminal until the player quits, and then prints each season's result.
 import cli
 import io
 import screen_io { ScreenIo }
 import terminal
 import extra/term_ui as ui
-import ./game { Game }
+import ./commentary
+import ./game { Game, Summary }
 import ./view
 
 // Find each family a vacation rental, and know when to stop looking.
@@ -35,6 +36,17 @@ fn run_on_screen(edit state: Game) -> ui.Ending {
   ending
 }
 
+// The terminal may have been closed by now, which mustn't change the exit status. So this doesn't
+// fail, and isn't buffered, since a program that loses buffered output exits with 101.
+fn print_results(seasons: [Summary]) {
+  for season in seasons {
+    io.write_stdout("{commentary.result_line(season)}\n") catch e {
+      Log.line("one-more-viewing: can't print the results: {e}")
+      return
+    }
+  }
+}
+
 fn main() -> u8 {
   options = cli.read<Options>("one-more-viewing") catch e { return cli.report(e) }
   var state = Game.new(options.seed else u64(Random.below(fresh_seeds)))
@@ -43,6 +55,7 @@ fn main() -> u8 {
     return io.report(1, "one-more-viewing: can't use the terminal: {e}")
   }
 
+  print_results(state.results())
   match ending {
     :quit => 0
     :interrupted => 130  // as a shell reports Ctrl-C

@@ -2,6 +2,9 @@
 import sockets { FakeSignals }
 import system { FakeEnv, FakeLog, FakeStdin, FakeStdout }
 import unix { FakeTerminal }
+import ./expert
+import ./player { down, escape }
+import ./review { Ledger }
 
 with Env = FakeEnv.new(),
   Log = FakeLog.new(),
@@ -96,4 +99,104 @@ test "the seed that the question shows deals the same houses again" {
   Stdin.after(2s, "q")
   Stdin.after(3s, "y")
   expect main() == 0 and Stdout.out.utf8_lossy() == first_game.repeat(2)
+}
+
+const quick_family = "vb\rn"
+const quick_season = quick_family.repeat(6)
+const tourist_11 = "Seed 11, 6 of 6 families: me $1,150, the expert $6,010. My rank: tourist.\n"
+const two_of_11 = "Seed 11, 2 of 6 families: me $670, the expert $2,615.\n"
+
+// Leaves the rules, and types a run of keys each second. Returns the exit status, and all that was
+// printed once the terminal was back to normal.
+fn play(runs: [Text], seed: Str = "11") -> (u8, Text) {
+  run_as_written()
+  Env.arguments = ["--seed", seed]
+  Stdin.after(500ms, " ")
+  for at, keys in runs { Stdin.after(1s * (at + 1), keys) }
+  status = main()
+  output = Stdout.out.utf8_lossy()
+  (during, some(after)) = output.cut_text("\x1b[?1049l") else panic("the screen wasn't left")
+  expect Terminal.mode is :normal and not during.contains("Seed")
+  (status, after)
+}
+
+test "a whole season is left on the terminal with its rank, even from the sixth debrief" {
+  ending = each("nq", "qy", "n?q", "npq")
+  expect play([quick_family.repeat(5), "vb\r", ending]) == (0, tourist_11)
+}
+
+test "part of a season has no rank, and leaves out the family that I'm searching for" {
+  searching = each("", "v", "vb", "v?", "tv", "va")
+  (ending, status) = each(("qy", 0), ("\x03", 130), ("q\x03", 130))
+  expect play([quick_family.repeat(2) + searching + ending]) == (u8(status), two_of_11)
+}
+
+test "nothing is printed if I've housed nobody" {
+  (keys, status) = each(("q", 0), ("vqy", 0), ("vbqy", 0), ("tv\x03", 130))
+  expect play([keys]) == (u8(status), "")
+}
+
+test "a family counts once it's booked, and going back from the question prints nothing" {
+  expect play(["v{down}".repeat(40), "b\rq", escape, "qy"])
+    == (0, "Seed 11, 1 of 6 families: me -$135, the expert $1,305.\n")
+}
+
+test "each season is printed, oldest first, but not one with nobody housed" {
+  tourist_12 = "Seed 12, 6 of 6 families: me $2,700, the expert $4,910. My rank: tourist.\n"
+  expect play([quick_season, "p", quick_season, "p", "vqy"]) == (0, tourist_11 + tourist_12)
+}
+
+test "the expert's own moves, made unaided, are printed as its equal" {
+  var state = Game.new(11), runs = List<Text>()
+  while not state.is_over() {
+    var row = 0
+    for viewing in expert.play(state.round.search).known.viewings {
+      arrow = if viewing.house > row { down } else { "\x1b[A" }
+      runs.push("{arrow.repeat((viewing.house - row).abs())}v")
+      row = viewing.house
+    }
+
+    runs.push("b\rn")
+    state.round.view(0)
+    state.round.book(0)
+    state.advance()
+  }
+
+  expect play(runs + ["q"])
+    == (0, "Seed 11, 6 of 6 families: me $6,010, the expert $6,010. My rank: the expert's equal.\n")
+}
+
+test "the lines are whole in a window that's too small, and so is the largest seed" {
+  Terminal.after(2500ms, 40, 10)
+  Signals.after(2500ms, :winch)
+  (status, left) = play([quick_season, "pvb\r", "q"], seed: "18446744073709551615")
+
+  // The screen skips over its spaces, so this looks for one word of "Make the window at least…".
+  expect status == 0 and Stdout.out.contains("window")
+  expect left
+    == "Seed 18446744073709551615, 6 of 6 families: me $2,210, the expert $5,350. My rank: tourist.\n"
+      + "Seed 0, 1 of 6 families: me $660, the expert $750.\n"
+}
+
+test "a tip or advice marks the line of that season, and of no other" {
+  asking = each("t\x1b[H", "a{escape}")
+  (_, left) = play([asking, quick_season, "p", quick_season, "p", asking, "vb\rqy"])
+  [first, second, third] = left.lines() else panic("it printed {left}")
+  expect first.ends_with("$6,010. My rank, with coaching for 1 of 6 families: tourist.")
+  expect second.ends_with("$4,910. My rank: tourist.")
+  expect third.starts_with("Seed 13, 1 of 6")
+    and third.ends_with(" With coaching for 1 of 1 families.")
+}
+
+test "the results are printed after SIGTERM, which is still how it exits" {
+  Signals.after(2s, :term)
+  expect play([quick_family.repeat(2)]).1 == two_of_11 and Signals.exit_signal == :term
+}
+
+test "it says so, once, if the results can't be written" {
+  season = Summary { seed: 1, families: 1, coached: 0, player: Ledger {}, expert: Ledger {} }
+  Stdout.write_unbuffered.answer_next(:failed(:closed))
+  print_results([season, season])
+  expect Stdout.out.is_empty()
+  expect Log.lines.count(line => line.contains("can't print the results")) == 1
 }
