@@ -101,6 +101,7 @@ test "the seed that the question shows deals the same houses again" {
   expect main() == 0 and Stdout.out.utf8_lossy() == first_game.repeat(2)
 }
 
+const leave_screen = "\x1b[?1049l"
 const quick_family = "vb\rn"
 const quick_season = quick_family.repeat(6)
 const tourist_11 = "Seed 11, 6 of 6 families: me $1,150, the expert $6,010. My rank: tourist.\n"
@@ -115,8 +116,8 @@ fn play(runs: [Text], seed: Str = "11") -> (u8, Text) {
   for at, keys in runs { Stdin.after(1s * (at + 1), keys) }
   status = main()
   output = Stdout.out.utf8_lossy()
-  (during, some(after)) = output.cut_text("\x1b[?1049l") else panic("the screen wasn't left")
-  expect Terminal.mode is :normal and not during.contains("Seed")
+  after = output.split_text(leave_screen).last() else panic("nothing was shown")
+  expect Terminal.mode is :normal and output.count("Seed") == after.count("Seed")
   (status, after)
 }
 
@@ -139,6 +140,11 @@ test "nothing is printed if I've housed nobody" {
 test "a family counts once it's booked, and going back from the question prints nothing" {
   expect play(["v{down}".repeat(40), "b\rq", escape, "qy"])
     == (0, "Seed 11, 1 of 6 families: me -$135, the expert $1,305.\n")
+}
+
+test "suspending the game prints nothing" {
+  expect play([quick_family.repeat(2), "\x1a", "qy"]) == (0, two_of_11)
+  expect Stdout.out.utf8_lossy().count(leave_screen) == 2
 }
 
 test "each season is printed, oldest first, but not one with nobody housed" {

@@ -226,6 +226,31 @@ test "whatever is pressed or clicked, the total is the booked values less the fe
   }
 }
 
+test "whatever is pressed or clicked, each season's line has its seed and its last title bar" {
+  set_time_limit(120s)
+  seed = each(1, 2, 3)
+  var player = Player.new(u64(seed)), rng = random.new(seed), earlier = List<Text>()
+  var latest = List<Text>(), families = 0
+  while earlier.size < 2 {
+    (was_over, was_booked) = (player.state.is_over(), player.state.round.search.booked is not none)
+    title = player.send(rng.choice(player.events()) else panic("no key works")).text().lines()[0]
+    if was_over and not player.state.is_over() {
+      earlier.append(latest)
+      (latest, families) = ([], 0)
+    }
+
+    if not was_booked and player.state.round.search.booked is not none { families += 1 }
+    if families > 0 {
+      [_, mine, _, theirs] = title.words().list().last_items(4) else panic("there's no title")
+      scores = "me {mine}, the expert {theirs}."
+      latest = ["Seed {seed + earlier.size}, {families} of 6 families: {scores}"]
+    }
+
+    lines = player.state.results().map(season => commentary.result_line(season))
+    expect lines.map(line => "{line.cut('.').0}.") == earlier + latest
+  }
+}
+
 // Returns this round's score, or 0 before a booking.
 fn score_so_far(state: Game) -> Int {
   known = state.round.search.known

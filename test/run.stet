@@ -1,6 +1,7 @@
 // Plays the longest possible season in the built program, PROGRAM, on a terminal of its own: every
 // house is viewed for every family, and q is pressed by mistake before each booking. Then it plays
-// another, in which the coach is asked for a tip and for advice before every viewing.
+// another, in which the coach is asked for a tip and for advice before every viewing. Both seasons'
+// results have to be left on the terminal, though the window is too small by the time it quits.
 import exec
 import net
 import settings
@@ -13,6 +14,12 @@ fn wait_for(terminal: net.Conn, edit screen: tui.Pane, text: Str) {
     output = tasks.limit_waits(10s, () => terminal.next()) catch _ { none }
     _ = screen.push(output else panic("it didn't show {text}, but {screen.frame(0).text()}"))
   }
+}
+
+fn is_result(line: Str, rank: Str) -> Bool {
+  line.starts_with("Seed ")
+    and line.contains(", 6 of 6 families: me ")
+    and line.ends_with(". {rank}tourist.")
 }
 
 fn main() {
@@ -68,9 +75,21 @@ fn main() {
   }
 
   wait_for(terminal, edit screen, "Your rank, with coaching for 6 of 6 families")
+  screen.resize(40, 10)
+  :done = Exec.resize(terminal, 10, 40) else panic("the window wasn't resized")
+  wait_for(terminal, edit screen, "Make the window")
   terminal.add("q".bytes)
 
   // Read to the end, since it can't end while the terminal's buffer is full.
-  while tasks.limit_waits(10s, () => terminal.next()) is not none {}
+  while tasks.limit_waits(10s, () => terminal.next()) is some(output) { _ = screen.push(output) }
   if not exec.wait_for_end(child) is :exited(0) { panic("it didn't end cleanly") }
+
+  // A terminal joins the rows of a line that it wrapped itself, once there's room.
+  screen.resize(160, 10)
+  left = screen.frame(0).text().trim()
+  [first, second] = left.lines() else panic("it left {left}")
+  if not is_result(first, "My rank: ")
+      or not is_result(second, "My rank, with coaching for 6 of 6 families: ") {
+    panic("it left {left}")
+  }
 }
