@@ -24,7 +24,11 @@ pub type Game {
   pub asks_to_quit: Bool = false,
 }
 
-pub fn Game.new(seed: u64) -> Game { Game { seed, round: deal(seed, 0) } }
+pub fn Game.new(seed: u64) -> Game {
+  claim result.seed == seed and result.housed().is_empty() and result.earlier.is_empty()
+
+  Game { seed, round: deal(seed, 0) }
+}
 
 // Each round has its own generator, so a seed gives the same season however it's played.
 fn deal(seed: u64, number: Size) -> Round {
@@ -55,6 +59,7 @@ pub fn Game.is_under_way(self) -> Bool {
 pub fn Game.advance(edit self) {
   claim @housed() == (old self).housed()
   claim @past == @housed()
+  claim @seed == old @seed and @earlier == old @earlier
 
   if @is_over() { return }
   debrief = @round.debrief else return
@@ -69,7 +74,16 @@ pub fn Game.advance(edit self) {
 }
 
 // Starts a season with the next seed, and keeps the results so far.
-pub fn Game.play_again(edit self) { self = Game { ..Game.new(@seed +% 1), earlier: @results() } }
+pub fn Game.play_again(edit self) {
+  // **Nothing lost, nothing twice.** The results stay as they were.
+  claim @results() == (old self).results() and @earlier == @results()
+
+  // The season is the one that starting the program with its seed would give.
+  claim @seed == old @seed +% 1
+  claim identical(self, Game { ..Game.new(@seed), earlier: @earlier })
+
+  self = Game { ..Game.new(@seed +% 1), earlier: @results() }
+}
 
 // Returns the player's total and the expert's, for every family that's been housed.
 pub fn Game.totals(self) -> (Ledger, Ledger) {
@@ -96,6 +110,11 @@ pub fn Game.totals(self) -> (Ledger, Ledger) {
 
 // Returns every season of this run in which a family was housed, oldest first.
 pub fn Game.results(self) -> List<Summary> {
+  // This season comes last, and just once.
+  claim @earlier.is_prefix_of(result)
+  claim result.size == @earlier.size + if @housed().is_empty() { 0 } else { 1 }
+  claim if not @housed().is_empty() { result.last() == @summary() }
+
   var seasons = copy @earlier
   if @summary() is some(latest) { seasons.push(latest) }
   seasons
@@ -103,6 +122,15 @@ pub fn Game.results(self) -> List<Summary> {
 
 // Sums up this season so far, or returns none if nobody has been housed.
 fn Game.summary(self) -> Summary? {
+  claim (result is none) == @housed().is_empty()
+  claim if result is some(season) {
+    season.seed == @seed
+      and season.families == @housed().size
+      and season.coached == @housed().count(each => each.is_coached)
+      and is_total(season.player, @housed().map(each => each.player))
+      and is_total(season.expert, @housed().map(each => each.expert))
+  }
+
   var families = @past.size, coached = @past.count(placement => placement.is_coached)
   if not @is_over() and @round.debrief is not none {
     families += 1
