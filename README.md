@@ -48,6 +48,22 @@ A season is under way from its first paid viewing until the end-of-season screen
 its seed, so that you can play the same houses again. In a window that's too small, `q` quits without
 asking, and Ctrl-C always does.
 
+## Your results
+
+When you quit, by `q`, `y` or Ctrl-C, a line of plain text is left on the terminal for each season of
+this run in which you've housed a family, oldest first:
+
+    Seed 11, 6 of 6 families: me $1,150, the expert $6,010. My rank: tourist.
+    Seed 12, 6 of 6 families: me $2,700, the expert $4,910. My rank: tourist.
+    Seed 13, 1 of 6 families: me $55, the expert $965.
+
+The amounts are the title bar's, and there's a rank once all six families are housed. A family counts
+as soon as you've booked. One that you're still searching for doesn't, and nor do its fees. If you've
+housed nobody, nothing is printed.
+
+If a family that you housed was coached, the line says so. It ends "My rank, with coaching for 2 of 6
+families: tourist.", or if there's no rank, "With coaching for 1 of 2 families."
+
 ## The coach
 
 A house's *cutoff* is the amount in hand at which viewing it just breaks even. The coach works that
@@ -106,6 +122,11 @@ crashes or hangs is only tested.
 - **Asking first.** The function that answers `q` opens the question, and doesn't quit, whenever a fee
   has been paid or a family housed and the season isn't over. At any other time it quits. That each
   screen hands `q` to it is only tested.
+- **Results.** The list of results has the earlier seasons, and then this one, once, if a family has
+  been housed in it. That entry has the season's seed, the number of families housed, how many of them
+  were coached, and their totals. Starting another season leaves the list as it was, and deals what
+  starting the program with the next seed would. The lines' wording and rank, and that they're printed
+  when you quit, are only tested.
 
 ## What's only tested
 
@@ -123,12 +144,14 @@ crashes or hangs is only tested.
 - That the advice takes only Esc, `q` and Ctrl-C, and that Esc goes back to just where you were.
 - The figures on the screens: the table, the house panel, the booking dialog, the advice, the debrief
   and its explanations, the title bar, and the season's totals, verdict, rank and what to work on.
+- That the results are printed once the terminal is back to normal, however you quit, and not when you
+  suspend the game or go back. That each line is whole, has the title bar's amounts and marks coaching.
 - When the advice and the debrief mention later viewings.
 - The smaller rules in NOTES.md, apart from what's proved above.
 - That the catalogs reward judgment. Ignoring the fees, and viewing by best average or by best case
   until a house is great, loses over $100 a family, as does stopping after one such viewing or three.
 - Two whole seasons in the built program, with every house viewed. In one, the coach is asked before
-  every viewing.
+  every viewing. Both lines are left whole in a window of 40 by 10.
 
 ## What's checked as it runs
 
