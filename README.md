@@ -79,54 +79,56 @@ in the season's table, and your rank says how many families were. Nothing is sco
 
 ## What's proved
 
-The proofs are about the rules behind the screens, and about calls that finish. That the game never
-crashes or hangs is only tested.
+The proofs are about the rules behind the screens. For every rule below, these are only tested:
+
+- That each key does what it should to the highlighted house, and that the screens and the printed
+  lines show the right figures, words and marks, and nothing more.
+- That each family is dealt its own houses from the season's seed, and that nothing replaces a search
+  or a season that's under way.
+- That the game never crashes or hangs.
+
+These are proved:
 
 - **Fixed quality.** Viewing and booking never change a house's quality or its listing, and never
-  undo a viewing. A viewing shows the truth. The compiler lets nothing but a round change its own
-  search. That no screen swaps in another round or season is only tested.
+  undo a viewing. A viewing shows the truth.
 - **Honest odds.** A house is decided by one roll and its own listing's odds. Of the hundred possible
   rolls, each outcome gets exactly as many as those odds say. That the rolls are fair is only tested.
 - **The house you ask for.** Viewing a house charges for that house and no other. Booking one that
-  was viewed books that house, costs nothing and is final. That a key asks for the highlighted house
-  is only tested.
-- **Exact score.** A search's score is exactly the booked house's true value minus the fees of the
-  houses that were viewed, and no house is charged twice. The debrief has that score. The season's
-  totals count each housed family once, for the player and for the expert.
-- **No hints.** A round starts with nothing viewed and no filter or highlight chosen, and holds the
-  expert's search only once a house is booked. What the screens give away is only tested.
+  was viewed books that house, costs nothing and is final.
+- **Exact score.** Your score for a family is exactly the booked house's true value minus the fees of
+  the houses that you viewed, and no house is charged twice. The debrief has that score. The season's
+  totals count each housed family once, for you and for the expert.
+- **No hints.** A new search has nothing viewed, no filter on and no house picked out for you. The
+  expert's search isn't there to be shown until you've booked.
 - **No peeking.** The expert searches the same houses from scratch, and each of its moves is decided
   by the listings and the viewings that it has paid for by then, and nothing else.
 - **The expert's rule.** A cutoff is exactly the amount in hand at which a viewing breaks even. The
-  expert views the unseen house with the highest cutoff, and the earlier one in a tie. After its
-  first viewing, it pays only for one that's expected to gain more than its fee. It stops only when
-  there's none left, and books the best house that it saw.
-- **No hindsight.** Par depends only on the listings, and a move's loss only on those, the move and
-  the viewings before it. Par, judgment and luck add up to the score. That par and the losses are the
-  right amounts is only tested.
-- **Choosing and Stopping** add up to judgment, and neither is ever a gain. A viewing's loss is all
-  Stopping if the expert would have booked, and otherwise all Choosing. A booking's Choosing is how far
-  its house falls short of the best one seen.
-- **A free coach.** Asking a round for a tip or advice views nothing and books nothing. The answer is
-  worked out from the listings, the viewings so far and the highlight, and nothing else. A tip is the
-  unseen house with the highest cutoff, and the earlier one in a tie. The advice's best move is the
-  expert's. That a tip's house is then on the screen is only tested.
-- **No surprises.** The debrief charges each viewing, and a booking of the best house, exactly what
-  the advice gives for it with the viewings before it. That the screens show those figures is only
-  tested.
-- **Coached stays coached.** A family starts uncoached. Asking the coach marks it, and viewing or
-  booking never changes the mark, which goes with it into the season's record. The compiler lets
-  nothing but a round ask the coach. That the screens and the rank show the mark is only tested.
+  expert views the unseen house with the highest cutoff, and the earlier in the catalog in a tie.
+  After its first viewing, it goes on for just as long as some viewing is expected to gain more than
+  its fee. Then it books the best house that it saw.
+- **No hindsight.** Par depends only on the listings. A move's loss depends only on the listings, the
+  move and the viewings before it. Par, judgment and luck add up to the score. That par and the losses
+  are the right amounts is only tested.
+- **Choosing and Stopping** add up to judgment. A viewing's loss counts as stopping too late if the
+  expert would have booked, and otherwise not as stopping at all. A booking's loss counts as stopping
+  too soon, apart from how far its house falls short of the best one seen. That the Stopping column is
+  too soon plus too late is only tested.
+- **A free coach.** Asking for a tip or advice views nothing and books nothing. The answer is worked
+  out from the listings, your viewings and the highlight, and nothing else. A tip is the house that's
+  next in the expert's order, and the advice's best move is the one that the expert would make.
+- **No surprises.** The debrief charges each viewing, and a booking of your best house, exactly what
+  the advice would have said just before that move.
+- **Coached stays coached.** A new search is uncoached. Asking the coach marks the family, and viewing
+  or booking never changes the mark, which goes with it into the season's record.
 - **The catalog** has forty houses, with fees in their week's range, and at least six that miss none
   of the family's needs. The ranges themselves, and how missed needs are counted, are only tested.
-- **Asking first.** The function that answers `q` opens the question, and doesn't quit, whenever a fee
-  has been paid or a family housed and the season isn't over. At any other time it quits. That each
-  screen hands `q` to it is only tested.
-- **Results.** The list of results has the earlier seasons, and then this one, once, if a family has
-  been housed in it. That entry has the season's seed, the number of families housed, how many of them
-  were coached, and their totals. Starting another season leaves the list as it was, and deals what
-  starting the program with the next seed would. The lines' wording and rank, and that they're printed
-  when you quit, are only tested.
+- **Asking first.** Once a fee has been paid or a family housed, and until the season is over, a
+  request to quit opens the question. At any other time it quits. That `q` makes that request on each
+  screen is only tested. Ctrl-C skips the question, and so does `q` in a window that's too small.
+- **Results.** The results hold the earlier seasons, and then this one, once, if a family has been
+  housed in it. Its entry has its seed, its totals, and how many families were housed and coached.
+  Starting another season leaves the results as they were, and deals the first family just as starting
+  the game with the next seed would. That the other five match too is only tested.
 
 ## What's only tested
 
@@ -155,5 +157,8 @@ crashes or hangs is only tested.
 
 ## What's checked as it runs
 
-That a listing's odds add up to 100%, that its values are in order, and that amounts are in range.
-Wherever the compiler can't prove one of those, the program checks it and panics rather than show it.
+- That a listing's odds add up to 100%, that its values are in order, and that amounts are in range.
+- That no move's loss is below zero, so that neither Choosing nor Stopping is ever a gain.
+
+Wherever the compiler can't prove one of those, the program checks it every time, and reports an error
+rather than show a figure that breaks it.
