@@ -2,6 +2,7 @@
 import sockets { FakeSignals }
 import system { FakeEnv, FakeLog, FakeStdin, FakeStdout }
 import unix { FakeTerminal }
+import extra/tui
 import ./expert
 import ./player { down, escape }
 import ./review { Ledger }
@@ -205,4 +206,30 @@ test "it says so, once, if the results can't be written" {
   print_results([season, season])
   expect Stdout.out.is_empty()
   expect Log.lines.count(line => line.contains("can't print the results")) == 1
+}
+
+// Returns what the terminal showed just before the game ended.
+fn last_screen() -> Text {
+  var pane = tui.Pane.new(80, 24, 0)
+  _ = pane.push(Stdout.out.cut_bytes(leave_screen).0)
+  pane.frame(0).text()
+}
+
+const anchor_house = "★ Anchor House $670 - fees $40 = $630 if you stop now"
+
+test "a quick Esc closes the booking dialog, so nothing is booked" {
+  Stdin.after(2s, escape)
+  Stdin.after(2s + each(0ms, 40ms, 500ms), down)
+  expect play(["vb", "", "\r", "\x03"]) == (130, "")
+  expect last_screen().contains(anchor_house)
+}
+
+test "a quick Esc closes the advice, and the next key then views a house" {
+  expect play(["v{down}a", "{escape}v", "\x03"]) == (130, "")
+  expect last_screen().contains(anchor_house) and not last_screen().contains("Best move")
+}
+
+test "a quick Esc closes the question, so y doesn't quit" {
+  expect play(["vq", "{escape}y", "\x03"]) == (130, "")
+  expect not last_screen().contains("Quit this season?")
 }
