@@ -371,3 +371,30 @@ test "in a small window, only quitting works, and the game then goes on from whe
     if not player.session.has_quit() { expect player.press("") == screen }
   }
 }
+
+// What a terminal sends for each key, but for the two that may begin a longer key after Esc.
+fn keys_after_escape() -> List<Text> {
+  var keys: List<Text> = ["é"]
+  for byte in u8(0)..128 {
+    if byte is not '[' | 'O' { keys.push("{Char(byte)}") }
+  }
+
+  named = "[A [B [C [D [H [F [Z [2~ [3~ [5~ [6~ [1;5B OA OB OC OD OP"
+  keys + named.words().map(name => "{escape}{name}")
+}
+
+test "on every screen, Esc and another key do the same together as they do slowly" {
+  set_time_limit(120s)
+  scrolled = "v{down}".repeat(20)
+  var start = Player.new(1)
+  _ = start.press(each(scenes + ["vq", "vbq", "vaq", "v?q", scrolled, "{scrolled}b\r{right}"]))
+  _ = start.press(each("", "?"))
+  var escaped = copy start
+  _ = escaped.press(escape)
+  for key in keys_after_escape() {
+    var slow = copy escaped, quick = copy start
+    expect quick.press("{escape}{key}") == slow.press(key)
+    expect quick.state == slow.state and quick.session.has_quit() == slow.session.has_quit()
+    expect quick.selected_row() == slow.selected_row()
+  }
+}
