@@ -30,6 +30,8 @@
 14. When I quit, every season in which I've housed a family is printed exactly once.
 15. A printed line's seed deals the houses that I played in that season, and its two amounts are the
     ones that the title bar last showed for it.
+16. Esc and then another key do the same whether I type them slowly or they arrive together, apart
+    from `[` and `O`.
 
 ## Other rules
 - Any house that was viewed may be booked, even one that misses a need. A booking is final, and a
@@ -57,6 +59,8 @@
   of their own. The families' rows and the rank's line carry it.
 - While the advice is open, only Esc, `q` and Ctrl-C do anything, not even Ctrl-Z.
 - Filters and the order start afresh for each family. `f` replaces all the filters, including `u`.
+- A terminal's reply to another program's query is ignored, and isn't read as keys. So are three or
+  more keys that arrive together and spell the start of one, such as Esc, `]` and a digit.
 - While the booking dialog is open, Esc has to close it before `?` or a filter works.
 - While a season is under way, `q` asks first, on every screen, in the booking dialog and in the
   advice. The question shows the season's whole seed. `y` quits with status 0, Esc goes back to just

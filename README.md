@@ -48,6 +48,11 @@ A season is under way from its first paid viewing until the end-of-season screen
 its seed, so that you can play the same houses again. In a window that's too small, `q` quits without
 asking, and Ctrl-C always does.
 
+Esc and the key after it are two keys, however close together they come. That has two limits:
+
+- Where a terminal sends Alt and a key as Esc and that key, they count as those two.
+- Esc followed at once by `[` or `O` may begin a key such as an arrow, since that's how those are sent.
+
 ## Your results
 
 When you quit, by `q`, `y` or Ctrl-C, a line of plain text is left on the terminal for each season of
@@ -141,6 +146,7 @@ These are proved:
 - That filters are free, and that no key or click changes a house or undoes a move.
 - That in a window that's large enough, no single key but Ctrl-C ends a season that's under way. That
   the question takes only `y`, Esc and Ctrl-C, shows the right seed, and changes nothing if you go back.
+- That on every screen, Esc and another key do the same together as they do slowly.
 - That before a booking no screen gives away an unseen house, including the help, the booking dialog,
   the coach and the question. Games are replayed in worlds where every unseen house is different.
 - That the advice takes only Esc, `q` and Ctrl-C, and that Esc goes back to just where you were.

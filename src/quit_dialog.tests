@@ -183,6 +183,6 @@ test "behind the question, the debrief goes on explaining the expert's move" {
   before = player.press("vb\r{right}").lines()
   expect player.press("q").lines()[16..23] == before[16..23]
 
-  typing_ahead.session.send_keys("vb\r{right}q{escape}q", uses_alt: false)
+  _ = typing_ahead.press("vb\r{right}q{escape}q")
   expect typing_ahead.frame().runs() == player.frame().runs()
 }

@@ -15,6 +15,9 @@ const min_rows = 24
 // Any wider, and a house's name would be too far from its odds.
 const max_columns = 96
 
+// No screen uses Alt, so Esc and the key after it are two keys, however close together they come.
+pub const options = ui.Options { uses_alt: false }
+
 // This runs again after every key, so the state may change only inside a handler, such as
 // `if ui.is_pressed(…)`.
 pub fn show(edit state: Game) {
