@@ -5,7 +5,7 @@ import ./commentary
 import ./expert
 import ./house { Feature }
 import ./listing { Odds }
-import ./player { Player, down, escape, right, words_of }
+import ./player { Player, down, escape, home, right, words_of }
 import ./search { Search }
 import ./shortlist { Filter, Shortlist }
 
@@ -397,4 +397,34 @@ test "on every screen, Esc and another key do the same together as they do slowl
     expect quick.state == slow.state and quick.session.has_quit() == slow.session.has_quit()
     expect quick.selected_row() == slow.selected_row()
   }
+}
+
+// Types the keys, and returns the title bar.
+fn Player.title(edit self, keys: Str) -> Text { @press(keys).lines()[0].trim() }
+
+test "the title bar says Coached from a coached family's booking to the end of that season" {
+  var player = Player.new(11)
+  expect player.title("tv").ends_with(" You $0  Expert $0")
+  for keys in ["b\r", "n", "?"] {
+    expect player.title(keys).ends_with(" Coached $660  Expert $1,305")
+  }
+
+  expect player.title(" " + "vb\rn".repeat(5)).ends_with(" Coached $1,380  Expert $6,010")
+  expect player.title("p").ends_with(" You $0  Expert $0")
+}
+
+test "a family that I'm still searching for doesn't mark the title bar" {
+  var player = Player.new(11)
+  expect player.title("vb\rnt").ends_with(" You $430  Expert $1,305")
+  expect player.title("vb\r").ends_with(" Coached $625  Expert $2,615")
+  expect player.state.results().map(season => commentary.result_line(season))
+    == ["Seed 11, 2 of 6 families: me $625, the expert $2,615. With coaching for 1 of 2 families."]
+}
+
+test "the title bar is whole at 80 columns, even with a coached loss of five figures" {
+  (choice, total) = each(("", "-$5,720"), (down.repeat(39), "-$10,580"))
+  family = "v{down}".repeat(40) + "b{choice}\r"
+  var player = Player.new(11)
+  expect words_of(player.title("t{home}{family}" + "n{family}".repeat(3)))
+    == "ONE MORE VIEWING Family 4 of 6 · high season Coached {total} Expert $4,440"
 }
