@@ -212,6 +212,7 @@ test "a small window pauses the game" {
 test "whatever is pressed or clicked, the total is the booked values less the fees" {
   seed = each(1, 2, 3, 4, 5)
   var player = Player.new(u64(seed)), rng = random.new(seed), earlier = 0
+  var has_asked = false, whose = "You"
   _ = player.frame()
   while not player.state.is_over() {
     before = copy player.state
@@ -222,7 +223,9 @@ test "whatever is pressed or clicked, the total is the booked values less the fe
 
     if player.state.past.size > before.past.size { earlier += score_so_far(before) }
     total = earlier + if player.state.is_over() { 0 } else { score_so_far(player.state) }
-    expect screen.contains("You {money(total)}  Expert")
+    if event is :key(:char('t' | 'a'), _) { has_asked = true }
+    if has_asked and player.state.round.search.booked is not none { whose = "Coached" }
+    expect screen.contains("{whose} {money(total)}  Expert")
   }
 }
 
@@ -427,4 +430,24 @@ test "the title bar is whole at 80 columns, even with a coached loss of five fig
   var player = Player.new(11)
   expect words_of(player.title("t{home}{family}" + "n{family}".repeat(3)))
     == "ONE MORE VIEWING Family 4 of 6 · high season Coached {total} Expert $4,440"
+}
+
+test "on every screen, the total is marked exactly if it has a coached family, as its line is" {
+  (helped, asking) = (each(0..6), each("t", "a{escape}"))
+  var player = Player.new(11)
+  for season in 0..2 {
+    var is_coached = false
+    for family in 0..6 {
+      is_helped = season == 0 and family == helped
+      if is_helped { _ = player.press(asking) }
+      for keys in ["v", "b", "\r", "?", " ", "q", escape, "n", "?", " "] {
+        if is_helped and keys == "\r" { is_coached = true }
+        expect player.title(keys).contains(if is_coached { " Coached " } else { " You " })
+        line = player.state.results().get(season).map(each => commentary.result_line(each))
+        expect (line else "").contains("coaching") == is_coached
+      }
+    }
+
+    _ = player.press("p")
+  }
 }
