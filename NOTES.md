@@ -32,6 +32,8 @@
     ones that the title bar last showed for it.
 16. Esc and then another key do the same whether I type them slowly or they arrive together, apart
     from `[` and `O`.
+17. The title bar's total is marked as coached exactly when it includes a coached family, and so
+    exactly when that season's printed line would be.
 
 ## Other rules
 - Any house that was viewed may be booked, even one that misses a need. A booking is final, and a
@@ -55,8 +57,8 @@
 - A tie for the tip goes to the earlier house in the catalog, whatever the list's order. The tip stays
   if I move the highlight, change a filter, open a dialog or press `v` on a house that I've seen.
 - "Nothing is left to view." is an answer too, so it makes the family coached.
-- The season's totals, in the title bar and in the table, include coached families and have no mark
-  of their own. The families' rows and the rank's line carry it.
+- The totals in the season's table include coached families, and that row still says "You". The title
+  bar, the families' rows and the rank's line carry the mark.
 - While the advice is open, only Esc, `q` and Ctrl-C do anything, not even Ctrl-Z.
 - Filters and the order start afresh for each family. `f` replaces all the filters, including `u`.
 - A terminal's reply to another program's query is ignored, and isn't read as keys. So are three or
@@ -69,7 +71,7 @@
 - Another season uses the next seed, and the largest seed is followed by 0.
 - In a window that's too small, the game pauses and only quitting works. There `q` quits at once.
   If the question was open, `y` and Esc do nothing until the window is large enough to show it again.
-- A family that I'm still searching for doesn't mark a printed line as coached, since it counts for
-  nothing there.
+- A family that I'm still searching for doesn't mark the title bar or a printed line as coached,
+  since it counts for nothing there.
 - The lines are printed after a signal such as SIGTERM too, if the terminal is still there. If they
   can't be written, the game says so on standard error, and its exit status is the same.

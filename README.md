@@ -80,7 +80,8 @@ out for you on the search screen. It's free, and knows only the listings and you
   or by booking your best one now. Esc goes back.
 
 Once either key has answered, that family is marked "coached" on its search screen, in its debrief and
-in the season's table, and your rank says how many families were. Nothing is scored differently.
+in the season's table, and your rank says how many families were. From its booking to the end of the
+season, the title bar says "Coached" in place of "You". Nothing is scored differently.
 
 ## What's proved
 
@@ -154,6 +155,8 @@ These are proved:
   and its explanations, the title bar, and the season's totals, verdict, rank and what to work on.
 - That the results are printed once the terminal is back to normal, however you quit, and not when you
   suspend the game or go back. That each line is whole, has the title bar's amounts and marks coaching.
+- That the title bar says "Coached" exactly when the season's line would mention coaching, and is whole
+  at 80 columns.
 - When the advice and the debrief mention later viewings.
 - The smaller rules in NOTES.md, apart from what's proved above.
 - That the catalogs reward judgment. Ignoring the fees, and viewing by best average or by best case

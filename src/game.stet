@@ -121,7 +121,7 @@ pub fn Game.results(self) -> List<Summary> {
 }
 
 // Sums up this season so far, or returns none if nobody has been housed.
-fn Game.summary(self) -> Summary? {
+pub fn Game.summary(self) -> Summary? {
   claim (result is none) == @housed().is_empty()
   claim if result is some(season) {
     season.seed == @seed

@@ -69,6 +69,7 @@ test "just the coached families are marked, even if the tip is ignored, and so i
     mark = if helped.has(number) { " coached" } else { "" }
     var debrief = lines_of(unaided.press("vb\r"))
     debrief[21] += mark
+    if helped.any(family => family <= number) { debrief[0] = debrief[0].replace("You", "Coached") }
     expect lines_of(player.press("\r")) == debrief
     _ = player.press("n")
     _ = unaided.press("n")
@@ -78,6 +79,7 @@ test "just the coached families are marked, even if the tip is ignored, and so i
   expect not summary.any(line => line.contains("coach"))
   for number in helped { summary[5 + number] += " coached" }
   if not helped.is_empty() {
+    summary[0] = summary[0].replace("You", "Coached")
     summary[19] = "Your rank, with coaching for {helped.size} of 6 families: tourist."
   }
 
