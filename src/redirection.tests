@@ -1,0 +1,36 @@
+// These tests run the real main in a scene, which keeps the terminal apart from a pipe.
+import server/scenarios { HostProcess, becomes_true, start_command }
+import ./main as program
+
+// Starts the game at a terminal, leaves the rules, and types the keys.
+fn start_playing(keys: Str, has_piped_output: Bool) -> HostProcess {
+  app = start_command("--seed 11", has_piped_output: has_piped_output, has_terminal: true)
+  expect becomes_true(2s, () => app.terminal_output().contains("The job"))
+  app.type_text(" {keys}")
+  expect becomes_true(2s, () => app.terminal_output().contains("Sleeps"))
+  app
+}
+
+test "a pipe gets just the results, and the screens go to the terminal" with scenarios {
+  (keys, ending, status, lines) = each(
+    ("vb\r", "\x03", 130, "Seed 11, 1 of 6 families: me $430, the expert $1,305.\n"),
+    ("", "q", 0, ""),
+  )
+
+  scenarios.run(program.main, autostart: false, () => {
+    app = start_playing(keys, has_piped_output: true)
+    app.type_text(ending)
+    expect app.wait_for_exit(2s) == status and app.stdout() == lines
+    expect not app.terminal_output().contains("Seed")
+  })
+}
+
+test "piped input is refused, with a message that says what to do" with scenarios {
+  (input, has_piped_output) = (each("v\n", ""), each(true, false))
+  scenarios.run(program.main, autostart: false, () => {
+    app = start_command("--seed 11", "main", input.bytes, has_piped_output, has_terminal: true)
+    expect app.wait_for_exit(2s) == 1 and app.stdout() == ""
+    expect app.stderr()
+      == "one-more-viewing: keys must come from the terminal, so don't pipe or redirect the input\n"
+  })
+}
