@@ -4,7 +4,7 @@ import system { FakeEnv, FakeLog, FakeStdin, FakeStdout }
 import unix { FakeTerminal }
 import extra/tui
 import ./expert
-import ./player { down, escape }
+import ./player { down, escape, leave_screen }
 import ./review { Ledger }
 
 with Env = FakeEnv.new(),
@@ -102,7 +102,6 @@ test "the seed that the question shows deals the same houses again" {
   expect main() == 0 and Stdout.out.utf8_lossy() == first_game.repeat(2)
 }
 
-const leave_screen = "\x1b[?1049l"
 const quick_family = "vb\rn"
 const quick_season = quick_family.repeat(6)
 const tourist_11 = "Seed 11, 6 of 6 families: me $1,150, the expert $6,010. My rank: tourist.\n"

@@ -11,6 +11,9 @@ pub const right = "\x1b[C"
 pub const home = "\x1b[H"
 pub const escape = "\x1b"
 
+// What the game sends to put the terminal's own screen back.
+pub const leave_screen = "\x1b[?1049l"
+
 pub data Player { state: Game, session: ui.Session }
 
 pub fn Player.new(seed: u64) -> Player {

@@ -1,6 +1,7 @@
 // These tests run the real main in a scene, which keeps the terminal apart from a pipe.
-import server/scenarios { HostProcess, becomes_true, start_command }
+import server/scenarios { CommandResult, HostProcess, becomes_true, run_command, start_command }
 import ./main as program
+import ./player { leave_screen }
 
 // Starts the game at a terminal, leaves the rules, and types the keys.
 fn start_playing(keys: Str, has_piped_output: Bool) -> HostProcess {
@@ -32,5 +33,39 @@ test "piped input is refused, with a message that says what to do" with scenario
     expect app.wait_for_exit(2s) == 1 and app.stdout() == ""
     expect app.stderr()
       == "one-more-viewing: keys must come from the terminal, so don't pipe or redirect the input\n"
+  })
+}
+
+test "however I quit, a pipe gets what the terminal would be left with" with scenarios {
+  season = "vb\rn".repeat(6)
+  keys = each("v", "tvb\r", "{season}pvb\rnvb")
+  ending = each("qy", "\x03", "q\x03", "a small window", "SIGTERM", "SIGHUP")
+  scenarios.run(program.main, autostart: false, () => {
+    apps = [start_playing(keys, false), start_playing(keys, true)]
+    for app in apps {
+      match ending {
+        "SIGTERM" => app.signal(:term)
+        "SIGHUP" => app.signal(:hup)
+        "a small window" => {
+          app.resize(40, 10)
+          expect becomes_true(2s, () => app.terminal_output().contains("window"))
+          app.type_text("q")
+        }
+        else => app.type_text(ending)
+      }
+    }
+
+    [plain, piped] = apps
+    expect plain.wait_for_exit(2s) is some(status) and piped.wait_for_exit(2s) == status
+    (screens, some(left)) = plain.terminal_output().cut_text(leave_screen) else panic("it's stuck")
+    expect piped.stdout() == left.replace("\r\n", "\n") and left.is_empty() == (keys == "v")
+    expect piped.terminal_output() == screens + leave_screen
+  })
+}
+
+test "with no terminal at all, it says so" with scenarios {
+  scenarios.run(program.main, autostart: false, () => {
+    stderr = "one-more-viewing: can't use the terminal: there's no terminal to read keys from or to draw on\n"
+    expect run_command("", input: each("", "v\n")) == CommandResult { exit_code: 1, stderr }
   })
 }
