@@ -34,6 +34,8 @@
     from `[` and `O`.
 17. The title bar's total is marked as coached exactly when it includes a coached family, and so
     exactly when that season's printed line would be.
+18. A file or pipe gets exactly the result lines that the terminal would have been left with, and
+    nothing else.
 
 ## Other rules
 - Any house that was viewed may be booked, even one that misses a need. A booking is final, and a
@@ -73,5 +75,7 @@
   If the question was open, `y` and Esc do nothing until the window is large enough to show it again.
 - A family that I'm still searching for doesn't mark the title bar or a printed line as coached,
   since it counts for nothing there.
-- The lines are printed after a signal such as SIGTERM too, if the terminal is still there. If they
-  can't be written, the game says so on standard error, and its exit status is the same.
+- The lines are printed after a signal such as SIGTERM too, and a file gets them even if the terminal
+  was closed. If they can't be written, the game says so on standard error, and its exit status is
+  the same.
+- With no terminal at all, the game says that there's none, and exits with 1, whatever its input is.

@@ -69,6 +69,15 @@ housed nobody, nothing is printed.
 If a family that you housed was coached, the line says so. It ends "My rank, with coaching for 2 of 6
 families: tourist.", or if there's no rank, "With coaching for 1 of 2 families."
 
+To keep your results, send them to a file or a pipe:
+
+    tmp/main >> scores.txt
+    tmp/main | tee -a scores.txt  # to see them too
+
+The game plays on the terminal as usual, and just those lines go to the file or pipe, however you
+quit. Keys must come from the terminal, so if the input is a pipe or a file, it says so and exits
+with status 1.
+
 ## The coach
 
 A house's *cutoff* is the amount in hand at which viewing it just breaks even. The coach works that
@@ -155,6 +164,7 @@ These are proved:
   and its explanations, the title bar, and the season's totals, verdict, rank and what to work on.
 - That the results are printed once the terminal is back to normal, however you quit, and not when you
   suspend the game or go back. That each line is whole, has the title bar's amounts and marks coaching.
+- That a file or pipe gets just those lines, however you quit, and that redirected input is refused.
 - That the title bar says "Coached" exactly when the season's line would mention coaching, and is whole
   at 80 columns.
 - When the advice and the debrief mention later viewings.

@@ -23,11 +23,24 @@ const fresh_seeds = 1_000_000
 // How long the program has to finish after a signal such as SIGTERM.
 const time_to_stop = 5s
 
-// Takes over the terminal, runs the view until it ends, and then puts the terminal back.
+// There's a terminal, but standard input is a pipe or a file.
+type RedirectedInput {}
+
+RedirectedInput is Shown {
+  fn text(self) -> LogLine {
+    "keys must come from the terminal, so don't pipe or redirect the input"
+  }
+}
+
+// Takes over the terminal, runs the view until it ends, and then puts the terminal back. Nothing
+// goes to standard output if that's a file or a pipe, which is left for the results.
 fn run_on_screen(edit state: Game) -> ui.Ending {
-  (ending, received) = terminal.full_screen(time_to_stop, screen => with ScreenIo = screen.io() {
-    ui.run(edit state, view.options, (edit draft, edit provider) => with ui.View = edit provider {
-      view.show(edit draft)
+  (ending, received) = terminal.take_over_output(() => {
+    if not Terminal.is_terminal(:input) { fail RedirectedInput {} }
+    terminal.full_screen(time_to_stop, screen => with ScreenIo = screen.io() {
+      ui.run(edit state, view.options, (edit draft, edit provider) => with ui.View = edit provider {
+        view.show(edit draft)
+      })
     })
   })
 
@@ -52,7 +65,10 @@ fn main() -> u8 {
   var state = Game.new(options.seed else u64(Random.below(fresh_seeds)))
   state.shows_help = true
   ending = run_on_screen(edit state) catch e {
-    return io.report(1, "one-more-viewing: can't use the terminal: {e}")
+    return match e {
+      RedirectedInput(_) => io.report(1, "one-more-viewing: {e}")
+      else => io.report(1, "one-more-viewing: can't use the terminal: {e}")
+    }
   }
 
   print_results(state.results())

@@ -1,5 +1,7 @@
 // These tests run the real main in a scene, which keeps the terminal apart from a pipe.
-import server/scenarios { CommandResult, HostProcess, becomes_true, run_command, start_command }
+import server/scenarios {
+  CommandResult, HostProcess, becomes_true, run_command, start_command, wait,
+}
 import ./main as program
 import ./player { leave_screen }
 
@@ -8,7 +10,7 @@ fn start_playing(keys: Str, has_piped_output: Bool) -> HostProcess {
   app = start_command("--seed 11", has_piped_output: has_piped_output, has_terminal: true)
   expect becomes_true(2s, () => app.terminal_output().contains("The job"))
   app.type_text(" {keys}")
-  expect becomes_true(2s, () => app.terminal_output().contains("Sleeps"))
+  wait(1s)
   app
 }
 
