@@ -1,7 +1,7 @@
 // These tests read judgment and luck off the screen. review.tests checks how they're worked out.
 import random
 import ./expert
-import ./player { Player, dollars, down, home, ledger_words, lines_of, words_of }
+import ./player { Player, dollars, down, escape, home, ledger_words, lines_of, right, words_of }
 
 // Returns the rows that a search's table should have.
 fn expected_rows(reviewed: Review) -> List<Text> {
@@ -115,4 +115,43 @@ test "the explanation of an early booking of the worst house can be read whole" 
   expect words_of(player.press("\x1b[F"))
     .contains(commentary.explain(reviewed, reviewed.steps.size - 1))
   expect not screen.contains("…")
+}
+
+// The ways to take the debrief off the screen or cover it, and then come back.
+type Detour = help | small_window | question | question_over_help | small_window_over_question
+
+fn Player.make_small_and_large(edit self) {
+  for size in [(79, 24), (80, 24)] {
+    @session.resize(size)
+    _ = @frame()
+  }
+}
+
+// Returns the screen afterward.
+fn Player.go_on(edit self, detour: Detour) -> Text {
+  match detour {
+    :help => for key in ["?", escape] { _ = @press(key) }
+    :small_window => @make_small_and_large()
+    :question => for key in ["q", escape] { _ = @press(key) }
+    :question_over_help => for key in ["?", "q", escape, " "] { _ = @press(key) }
+    :small_window_over_question => {
+      _ = @press("q")
+      @make_small_and_large()
+      _ = @press(escape)
+    }
+  }
+
+  @press("")
+}
+
+test "the expert's move is still highlighted after the help or a small window" {
+  var player = Player.new(11)
+  _ = player.press("vb\r{right}{down}")
+  screen = player.go_on(each(:help, :small_window))
+  expect player.selected_row().starts_with("Wren Loft")
+  expect screen.contains("Sound. Wren Loft had a cutoff of $1,060.")
+  _ = player.press(down)
+  expect player.selected_row().starts_with("Rowan Nook")
+  _ = player.press("nvb\r")
+  expect player.selected_row().contains(" book ") and player.session.focused_name() == "player"
 }
