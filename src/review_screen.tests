@@ -155,3 +155,65 @@ test "the expert's move is still highlighted after the help or a small window" {
   _ = player.press("nvb\r")
   expect player.selected_row().contains(" book ") and player.session.focused_name() == "player"
 }
+
+// The keys that move the highlight.
+const moves: List<Text> = [
+  down,
+  "\x1b[A",
+  right,
+  "\x1b[D",
+  "\t",
+  "\x1b[Z",
+  home,
+  "\x1b[F",
+  "\x1b[5~",
+  "\x1b[6~",
+]
+
+// Returns the highlighted row and its explanation.
+fn Player.place(edit self) -> (Text, List<Text>) { (@selected_row(), lines_of(@press(""))[16..20]) }
+
+test "no detour changes my place in a debrief, nor where the next key goes" (seed: u64) {
+  set_time_limit(120s)
+  var steady = Player.new(seed), rng = random.new(seed)
+  _ = steady.press("v{down}".repeat(rng.between(1, 20)) + "b\r")
+  var roaming = copy steady
+  for _ in 0..12 {
+    _ = roaming.go_on(rng.choice(Detour.all) else panic("there are detours"))
+    expect roaming.place() == steady.place() and roaming.state == steady.state
+
+    key = rng.choice(moves) else panic("there are moves")
+    _ = roaming.press(key)
+    _ = steady.press(key)
+    expect roaming.place() == steady.place() and roaming.state == steady.state
+  }
+}
+
+test "each new debrief opens on my worst move, wherever I left the last one" {
+  var player = Player.new(11)
+  _ = player.press("vb\r{right}{down}")
+  _ = player.go_on(each(Detour.all))
+  keys: List<Text> = ["n", "v", down, "v", "b", "\r"]
+  for run in each(keys, [keys.join("")]) { _ = player.press(run) }
+  mine = player.state.round.debrief?.player else panic("there's no debrief")
+  worst = mine.steps.find_max_by(step => step.loss) else panic("a booking is a step")
+  expect player.session.focused_name() == "player"
+  expect words_of(player.selected_row()) == expected_rows(mine)[worst]
+  expect words_of(player.press("")).contains(commentary.explain(mine, worst))
+}
+
+test "keys that arrive together leave me in the same place as they do slowly" (seed: u64) {
+  set_time_limit(120s)
+  var slow = Player.new(seed), rng = random.new(seed), typed = ""
+  _ = slow.press("v{down}vb\r")
+  var quick = copy slow
+  choices = moves + ["??", "q{escape}"]
+  for _ in 0..rng.between(1, 12) {
+    keys = rng.choice(choices) else panic("there are keys")
+    _ = slow.press(keys)
+    typed.add(keys)
+  }
+
+  _ = quick.press(typed)
+  expect quick.place() == slow.place() and quick.state == slow.state
+}
