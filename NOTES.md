@@ -65,6 +65,9 @@
 - Filters and the order start afresh for each family. `f` replaces all the filters, including `u`.
 - A terminal's reply to another program's query is ignored, and isn't read as keys. So are three or
   more keys that arrive together and spell the start of one, such as Esc, `]` and a digit.
+- Each new debrief opens on my worst move. After the help, the question or a window that was too small,
+  the same move is highlighted and explained, and the arrows carry on from it. Its list may have
+  scrolled, but the highlight is in view.
 - While the booking dialog is open, Esc has to close it before `?` or a filter works.
 - While a season is under way, `q` asks first, on every screen, in the booking dialog and in the
   advice. The question shows the season's whole seed. `y` quits with status 0, Esc goes back to just

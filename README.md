@@ -157,6 +157,7 @@ These are proved:
 - That in a window that's large enough, no single key but Ctrl-C ends a season that's under way. That
   the question takes only `y`, Esc and Ctrl-C, shows the right seed, and changes nothing if you go back.
 - That on every screen, Esc and another key do the same together as they do slowly.
+- That the debrief keeps your place through the help, the question and a window that's too small.
 - That before a booking no screen gives away an unseen house, including the help, the booking dialog,
   the coach and the question. Games are replayed in worlds where every unseen house is different.
 - That the advice takes only Esc, `q` and Ctrl-C, and that Esc goes back to just where you were.

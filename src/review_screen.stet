@@ -14,14 +14,7 @@ const step_columns = [
   ui.TableColumn { title: "Move", width: :fixed(7), align: :right },
 ]
 
-// `is_covered` is true while a dialog is open over this screen.
-pub fn show(
-  guests: Family,
-  debrief: Debrief,
-  is_coached: Bool,
-  edit rows: DebriefRows,
-  is_covered: Bool,
-) {
+pub fn show(guests: Family, debrief: Debrief, is_coached: Bool, edit rows: DebriefRows) {
   ledger = debrief.player.ledger
   ui.row(padding: (1, 0), () => {
     ui.label(commentary.verdict(ledger.loss, ledger.luck()), style: accent, width: :fill)
@@ -36,12 +29,10 @@ pub fn show(
   if ui.is_pressed(:left, help: "your moves") { ui.focus("player") }
   if ui.is_pressed(:right, help: "the expert's") { ui.focus("expert") }
 
-  // A dialog takes the focus, and a window that gets too small forgets where it was before that.
-  if not is_covered {
-    rows.is_on_expert = ui.has_focus("expert")
-  } else if rows.is_on_expert {
-    ui.autofocus("expert")
-  }
+  // The lists forget the focus whenever they aren't drawn, and neither has it under a dialog.
+  ui.autofocus(if rows.is_on_expert { "expert" } else { "player" })
+  if ui.has_focus("player") { rows.is_on_expert = false }
+  if ui.has_focus("expert") { rows.is_on_expert = true }
 
   ui.column(
     height: :fixed(4),

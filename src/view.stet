@@ -64,7 +64,6 @@ fn current_screen(edit state: Game) {
       debrief,
       state.round.is_coached,
       edit state.round.debrief_rows,
-      state.asks_to_quit,
     )
     next = if state.is_last_round() { "end the season" } else { "next family" }
     if ui.is_pressed(:char('n'), help: next) { state.advance() }
