@@ -108,6 +108,8 @@ test "a result has a rank only with all six families housed" {
 }
 
 test "a coached result says so, with or without a rank" {
+  expect line_for(1, 1)
+    == "Seed 4821, 1 of 6 families: me -$1,135, the expert $6,010. With coaching for 1 of 1 family."
   expect line_for(2, 1)
     == "Seed 4821, 2 of 6 families: me -$1,135, the expert $6,010. With coaching for 1 of 2 families."
   expect line_for(6, 2, loss: 1201)

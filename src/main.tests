@@ -191,7 +191,7 @@ test "a tip or advice marks the line of that season, and of no other" {
   expect first.ends_with("$6,010. My rank, with coaching for 1 of 6 families: tourist.")
   expect second.ends_with("$4,910. My rank: tourist.")
   expect third.starts_with("Seed 13, 1 of 6")
-    and third.ends_with(" With coaching for 1 of 1 families.")
+    and third.ends_with(" With coaching for 1 of 1 family.")
 }
 
 test "the results are printed after SIGTERM, which is still how it exits" {

@@ -35,7 +35,7 @@ fn play(input: exec.Stdio, keys: Str) -> (Int, Text) {
 }
 
 fn main() {
-  for (keys, expected) in [(" vb\r\x03", 130), (" q", 0), (" vb\rnvb\rqy", 0)] {
+  for (keys, expected) in [(" tvb\rqy", 0), (" q", 0), (" vb\r\x03", 130)] {
     (status, shown) = play(:terminal, keys)
     if status != expected or shown.contains("Seed") { panic("it ended with {status}: {shown}") }
   }
@@ -48,8 +48,8 @@ fn main() {
 
   scores = io.read_text("scores.txt")
   if scores
-      != "Seed 11, 1 of 6 families: me $430, the expert $1,305.\n"
-        + "Seed 11, 2 of 6 families: me $670, the expert $2,615.\n" {
+      != "Seed 11, 1 of 6 families: me $660, the expert $1,305. With coaching for 1 of 1 family.\n"
+        + "Seed 11, 1 of 6 families: me $430, the expert $1,305.\n" {
     panic("the file has {scores}")
   }
 }
