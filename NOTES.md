@@ -1,10 +1,7 @@
 # Notes
 
 ## Open questions
-- Is this how a coached season's line should read when I quit? The ticket for those lines doesn't
-  mention the coach, but its wording would pass coached work off as my own, against rule 12. So if a
-  family that I housed was coached, the line ends "My rank, with coaching for 2 of 6 families:
-  tourist.", or with fewer than six housed, "With coaching for 1 of 2 families."
+None.
 
 ## Rules that must always hold
 1. A house's true quality is fixed before I start looking. Nothing that I do changes it.
@@ -76,6 +73,9 @@
 - Another season uses the next seed, and the largest seed is followed by 0.
 - In a window that's too small, the game pauses and only quitting works. There `q` quits at once.
   If the question was open, `y` and Esc do nothing until the window is large enough to show it again.
+- If a family that I housed was coached, the printed line ends "My rank, with coaching for 2 of 6
+  families: tourist.", or with fewer than six housed, "With coaching for 1 of 2 families." With just
+  one housed, it's "With coaching for 1 of 1 family."
 - A family that I'm still searching for doesn't mark the title bar or a printed line as coached,
   since it counts for nothing there.
 - The lines are printed after a signal such as SIGTERM too, and a file gets them even if the terminal

@@ -46,7 +46,7 @@ pub fn result_line(season: Summary) -> Text {
   Summary { seed, families, coached, player, expert: rival } = season
   scores = "me {money(player.score)}, the expert {money(rival.score)}"
   opening = "Seed {seed}, {families} of {game.weeks.size} families: {scores}."
-  coaching = "coaching for {coached} of {families} families"
+  coaching = "coaching for {coached} of {families.with_noun("family", "families")}"
   if families < game.weeks.size {
     return if coached == 0 { opening } else { "{opening} With {coaching}." }
   }
