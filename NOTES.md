@@ -71,8 +71,9 @@ None.
   where I was, and no other key or click but Ctrl-C does anything, not even Ctrl-Z. At any other time
   `q` quits at once.
 - Another season uses the next seed, and the largest seed is followed by 0.
-- In a window that's too small, the game pauses and only quitting works. There `q` quits at once.
-  If the question was open, `y` and Esc do nothing until the window is large enough to show it again.
+- In a window that's too small, the game pauses, and only quitting and Ctrl-Z work, even if a dialog
+  was open. There `q` quits at once, and prints nothing if nobody is housed. If the question was open,
+  `y` and Esc do nothing until the window is large enough to show it again.
 - If a family that I housed was coached, the printed line ends "My rank, with coaching for 2 of 6
   families: tourist.", or with fewer than six housed, "With coaching for 1 of 2 families." With just
   one housed, it's "With coaching for 1 of 1 family."

@@ -232,3 +232,10 @@ test "a quick Esc closes the question, so y doesn't quit" {
   expect play(["vq", "{escape}y", "\x03"]) == (130, "")
   expect not last_screen().contains("Quit this season?")
 }
+
+test "in a window that's too small, Ctrl-Z suspends, and q prints nothing if nobody is housed" {
+  Terminal.after(1500ms, 79, 24)
+  Signals.after(1500ms, :winch)
+  expect play([each("v", "vq", "va"), "\x1a", "q"]) == (0, "")
+  expect Stdout.out.utf8_lossy().count(leave_screen) == 2
+}
