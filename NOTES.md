@@ -1,7 +1,10 @@
 # Notes
 
 ## Open questions
-None.
+- Is it right to go on ignoring a terminal's replies? They begin with Esc and `]`, `P` or `_`, and read
+  as keys, one such as "rgb:1a1a/…" would change filters and ask the coach. So Esc and any of those
+  are two keys, as rule 16 says, but if a third arrives at once and spells the start of a reply, as a
+  digit after `]` does, the Esc is ignored with them. No screen uses any of those three keys.
 
 ## Rules that must always hold
 1. A house's true quality is fixed before I start looking. Nothing that I do changes it.
@@ -60,8 +63,6 @@ None.
   bar, the families' rows and the rank's line carry the mark.
 - While the advice is open, only Esc, `q` and Ctrl-C do anything, not even Ctrl-Z.
 - Filters and the order start afresh for each family. `f` replaces all the filters, including `u`.
-- A terminal's reply to another program's query is ignored, and isn't read as keys. So are three or
-  more keys that arrive together and spell the start of one, such as Esc, `]` and a digit.
 - Each new debrief opens on my worst move. After the help, the question or a window that was too small,
   the same move is highlighted and explained, and the arrows carry on from it. Its list may have
   scrolled, but the highlight is in view.

@@ -53,6 +53,8 @@ Esc and the key after it are two keys, however close together they come. That ha
 - Where a terminal sends Alt and a key as Esc and that key, they count as those two.
 - Esc followed at once by `[` or `O` may begin a key such as an arrow, since that's how those are sent.
 
+A terminal's own replies, which begin with something like Esc, `]` and a digit, aren't read as keys.
+
 ## Your results
 
 When you quit, by `q`, `y` or Ctrl-C, a line of plain text is left on the terminal for each season of
