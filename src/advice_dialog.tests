@@ -1,7 +1,8 @@
 // These tests play the game by its keys, with no terminal.
 import random
 import extra/tui
-import ./player { Player, clicks, down, escape, every_key, home, lines_of, words_of }
+import ./keystrokes { down, end, escape, home, quick_family, quick_season, up, view_all }
+import ./player { Player, clicks, every_key, lines_of, words_of }
 
 // Returns the lines of the open advice, without its keys or the screen around it.
 fn advice_in(screen: Str) -> List<Text> {
@@ -77,13 +78,13 @@ test "the advice says when to stop, though a tip still names a house" {
 
 test "the advice is about all forty houses, even if no house passes the filters" {
   var player = Player.new(11)
-  first = advice_in(player.press("vb\rna"))
+  first = advice_in(player.press("{quick_family}a"))
   _ = player.press(escape)
   expect player.press("dlpsw").contains("No house passes")
   expect advice_in(player.press("a")) == first[..2] and first[0].starts_with("Best move: View ")
 
   _ = player.press(escape)
-  screen = player.press("c" + "v{down}".repeat(40) + "t")
+  screen = player.press("c" + view_all + "t")
   expect screen.contains("Nothing is left to view.")
   star = lines_of(screen)[22].words().list()[1..3].join(" ")
   expect advice_in(player.press("a")) == ["Best move: Book {star}", "Booking {star} now is sound."]
@@ -91,8 +92,8 @@ test "the advice is about all forty houses, even if no house passes the filters"
 
 test "a season with one tip and one piece of advice has two coached families" {
   var player = Player.new(11)
-  _ = player.press("tvb\rna{escape}")
-  lines = lines_of(player.press("vb\rn".repeat(5)))
+  _ = player.press("t{quick_family}a{escape}")
+  lines = lines_of(player.press(quick_family.repeat(5)))
   expect lines.filter(line => line.contains("coached")) == lines[5..7]
   expect lines[12].starts_with("You $5,741 -$216 -$4,032 ") and lines[12].ends_with(" $1,380")
   expect lines.has("Your rank, with coaching for 2 of 6 families: tourist.")
@@ -101,7 +102,7 @@ test "a season with one tip and one piece of advice has two coached families" {
 
 test "a season in which the coach's keys are pressed where they do nothing isn't coached" {
   var player = Player.new(11), unaided = Player.new(11)
-  expect player.press("vbta\rtan".repeat(6)) == unaided.press("vb\rn".repeat(6))
+  expect player.press("vbta\rtan".repeat(6)) == unaided.press(quick_season)
 }
 
 test "making the coach's best move every time ties with the expert" {
@@ -128,7 +129,7 @@ test "making the coach's best move every time ties with the expert" {
 test "no other key or click does anything, and Esc goes back to just where I was" {
   set_time_limit(120s)
   var player = Player.new(11)
-  _ = player.press("t" + each("", "vuoo{down.repeat(15)}\x1b[A", "vt", "vrdlpsw"))
+  _ = player.press("t" + each("", "vuoo{down.repeat(15)}{up}", "vt", "vrdlpsw"))
   (state, before) = (copy player.state, player.frame().runs())
   open = player.send(:key(:char('a'), :plain)).runs()
   for event in every_key() + clicks() + [tui.Event.paste("v")] {
@@ -156,7 +157,7 @@ test "each loss that the advice gives is what the debrief then charges" {
   set_time_limit(120s)
   seed = each(1..=40)
   var player = Player.new(u64(seed)), rng = random.new(seed), marks = List<Text>()
-  _ = player.press("vb\rn".repeat(rng.below(6)) + "o".repeat(rng.below(4)))
+  _ = player.press(quick_family.repeat(rng.below(6)) + "o".repeat(rng.below(4)))
   for _ in 0..rng.between(1, 10) {
     _ = player.press(if rng.below(2) == 0 { "t" } else { "{home}{down.repeat(rng.below(40))}" })
     is_unseen = not player.selected_row().contains("paid")
@@ -170,7 +171,7 @@ test "each loss that the advice gives is what the debrief then charges" {
   last_advice = advice_in(player.press("a"))
   marks.push(promised_mark(last_advice, "Booking"))
   _ = player.press(escape)
-  debrief = player.press("b\r\x1b[F")
+  debrief = player.press("b\r{end}")
   for at, mark in marks {
     expect debrief.lines()[4 + at].split_text("││").list()[0].words().last() == mark
   }

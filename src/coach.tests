@@ -1,9 +1,7 @@
 // These tests play the game by its keys, with no terminal.
+import ./keystrokes { down, end, escape, home, quick_family, quick_season, view_all }
 import ./model
-import ./player { Player, down, escape, home, lines_of }
-
-const view_all = home + "v{down}".repeat(40)
-const end = "\x1b[F"
+import ./player { Player, lines_of }
 
 test "a tip highlights a house for free, and shows until the next viewing" {
   var player = Player.new(11)
@@ -64,7 +62,7 @@ test "a tip's house stays in view when its line takes the table's last row" {
 test "tips go through every house in the planner's order, whatever the list shows" {
   seed = each(1..=8)
   var player = Player.new(u64(seed))
-  _ = player.press("vb\rn".repeat(seed % 6) + "o".repeat(seed))
+  _ = player.press(quick_family.repeat(seed % 6) + "o".repeat(seed))
   for entry in model.plan(player.state.round.search.known.listings) {
     screen = player.press("fut")
     expect lines_of(screen).has("If you look on, try {entry.house.name}.")
@@ -77,7 +75,7 @@ test "tips go through every house in the planner's order, whatever the list show
 
 test "with every house viewed, a tip changes no highlight or filter, but is still coaching" {
   var player = Player.new(11)
-  _ = player.press("vb\rn{view_all}" + each("", "f{down}{down}", "dlpsw"))
+  _ = player.press(quick_family + home + view_all + each("", "f{down}{down}", "dlpsw"))
   before = copy player.state.round
   screen = player.press("t")
   expect screen.contains("Nothing is left to view.") and screen.contains("coached")
@@ -87,7 +85,7 @@ test "with every house viewed, a tip changes no highlight or filter, but is stil
 
 test "the coach's keys do nothing in the booking dialog, or on any other screen" {
   var player = Player.new(11)
-  screen = player.press(each("vb", "vb\r", "?", "v?", "vq", "vb\rn".repeat(6)))
+  screen = player.press(each("vb", "vb\r", "?", "v?", "vq", quick_season))
   before = copy player.state
   expect player.press(each("t", "a")) == screen and player.state == before
 }

@@ -1,4 +1,5 @@
 import ./commentary
+import ./keystrokes { quick_family }
 import ./listing { Grade, Listing }
 import ./player { Player }
 
@@ -110,7 +111,7 @@ test "fees rise to high season and fall again, and each catalog is for the famil
   var fees = List<Int>()
   for seed in 0..10 {
     var player = Player.new(u64(seed))
-    expect player.press("vb\rn".repeat(number))
+    expect player.press(quick_family.repeat(number))
       .contains("Family {number + 1} of 6 · {title} season")
     (guests, listings) = (player.state.round.guests, player.state.round.search.known.listings)
     expect listings.count(entry => guests.missed_needs(entry.house) == 0) >= 6

@@ -4,7 +4,8 @@ import system { FakeEnv, FakeLog, FakeStdin, FakeStdout }
 import unix { FakeTerminal }
 import extra/tui
 import ./expert
-import ./player { down, escape, leave_screen }
+import ./keystrokes { ctrl_c, ctrl_z, down, escape, home, quick_family, quick_season, up, view_all }
+import ./player { leave_screen }
 import ./review { Ledger }
 
 with Env = FakeEnv.new(),
@@ -25,7 +26,7 @@ test "q quits, and the terminal is put back" {
 
 test "Ctrl-C isn't a success" {
   run_as_written()
-  Stdin.after(1s, "\x03")
+  Stdin.after(1s, ctrl_c)
   expect main() == 130
 }
 
@@ -44,7 +45,7 @@ test "it says so if there's no terminal" {
 test "--seed chooses the season" {
   run_as_written()
   Env.arguments = ["--seed", "4821"]
-  Stdin.after(1s, " " + "vb\rn".repeat(6))
+  Stdin.after(1s, " " + quick_season)
   Stdin.after(2s, "q")
   expect main() == 0 and Stdout.out.contains("--seed 4821")
 }
@@ -67,7 +68,7 @@ test "without --seed, each game has other houses" {
   run_as_written()
   var seeds = Set<Text>()
   for _ in 0..3 {
-    Stdin.after(1s, " " + "vb\rn".repeat(6))
+    Stdin.after(1s, " " + quick_season)
     Stdin.after(2s, "q")
     expect main() == 0
     seeds.add(last_seed_shown())
@@ -79,7 +80,7 @@ test "without --seed, each game has other houses" {
 test "in mid-season, q and then y is a success, and Ctrl-C isn't, with or without the question" {
   run_as_written()
   Env.arguments = ["--seed", "18446744073709551615"]
-  (asking, ending, status) = each(("q", "y", 0), ("q", "\x03", 130), ("", "\x03", 130))
+  (asking, ending, status) = each(("q", "y", 0), ("q", ctrl_c, 130), ("", ctrl_c, 130))
   Stdin.after(1s, " v{asking}")
   Stdin.after(2s, ending)
   expect main() == status and Terminal.mode is :normal
@@ -102,8 +103,6 @@ test "the seed that the question shows deals the same houses again" {
   expect main() == 0 and Stdout.out.utf8_lossy() == first_game.repeat(2)
 }
 
-const quick_family = "vb\rn"
-const quick_season = quick_family.repeat(6)
 const tourist_11 = "Seed 11, 6 of 6 families: me $1,150, the expert $6,010. My rank: tourist.\n"
 const two_of_11 = "Seed 11, 2 of 6 families: me $670, the expert $2,615.\n"
 
@@ -128,22 +127,22 @@ test "a whole season is left on the terminal with its rank, even from the sixth 
 
 test "part of a season has no rank, and leaves out the family that I'm searching for" {
   searching = each("", "v", "vb", "v?", "tv", "va")
-  (ending, status) = each(("qy", 0), ("\x03", 130), ("q\x03", 130))
+  (ending, status) = each(("qy", 0), (ctrl_c, 130), ("q{ctrl_c}", 130))
   expect play([quick_family.repeat(2) + searching + ending]) == (u8(status), two_of_11)
 }
 
 test "nothing is printed if I've housed nobody" {
-  (keys, status) = each(("q", 0), ("vqy", 0), ("vbqy", 0), ("tv\x03", 130))
+  (keys, status) = each(("q", 0), ("vqy", 0), ("vbqy", 0), ("tv{ctrl_c}", 130))
   expect play([keys]) == (u8(status), "")
 }
 
 test "a family counts once it's booked, and going back from the question prints nothing" {
-  expect play(["v{down}".repeat(40), "b\rq", escape, "qy"])
+  expect play([view_all, "b\rq", escape, "qy"])
     == (0, "Seed 11, 1 of 6 families: me -$135, the expert $1,305.\n")
 }
 
 test "suspending the game prints nothing" {
-  expect play([quick_family.repeat(2), "\x1a", "qy"]) == (0, two_of_11)
+  expect play([quick_family.repeat(2), ctrl_z, "qy"]) == (0, two_of_11)
   expect Stdout.out.utf8_lossy().count(leave_screen) == 2
 }
 
@@ -157,7 +156,7 @@ test "the expert's own moves, made unaided, are printed as its equal" {
   while not state.is_over() {
     var row = 0
     for viewing in expert.play(state.round.search).known.viewings {
-      arrow = if viewing.house > row { down } else { "\x1b[A" }
+      arrow = if viewing.house > row { down } else { up }
       runs.push("{arrow.repeat((viewing.house - row).abs())}v")
       row = viewing.house
     }
@@ -175,19 +174,19 @@ test "the expert's own moves, made unaided, are printed as its equal" {
 test "the lines are whole in a window that's too small, and so is the largest seed" {
   Terminal.after(2500ms, 40, 10)
   Signals.after(2500ms, :winch)
-  (status, left) = play([quick_season, "pvb\r", "q"], seed: "18446744073709551615")
+  (status, printed) = play([quick_season, "pvb\r", "q"], seed: "18446744073709551615")
 
   // The screen skips over its spaces, so this looks for one word of "Make the window at least…".
   expect status == 0 and Stdout.out.contains("window")
-  expect left
+  expect printed
     == "Seed 18446744073709551615, 6 of 6 families: me $2,210, the expert $5,350. My rank: tourist.\n"
       + "Seed 0, 1 of 6 families: me $660, the expert $750.\n"
 }
 
 test "a tip or advice marks the line of that season, and of no other" {
-  asking = each("t\x1b[H", "a{escape}")
-  (_, left) = play([asking, quick_season, "p", quick_season, "p", asking, "vb\rqy"])
-  [first, second, third] = left.lines() else panic("it printed {left}")
+  asking = each("t{home}", "a{escape}")
+  (_, printed) = play([asking, quick_season, "p", quick_season, "p", asking, "vb\rqy"])
+  [first, second, third] = printed.lines() else panic("it printed {printed}")
   expect first.ends_with("$6,010. My rank, with coaching for 1 of 6 families: tourist.")
   expect second.ends_with("$4,910. My rank: tourist.")
   expect third.starts_with("Seed 13, 1 of 6")
@@ -219,23 +218,23 @@ const anchor_house = "★ Anchor House $670 - fees $40 = $630 if you stop now"
 test "a quick Esc closes the booking dialog, so nothing is booked" {
   Stdin.after(2s, escape)
   Stdin.after(2s + each(0ms, 40ms, 500ms), down)
-  expect play(["vb", "", "\r", "\x03"]) == (130, "")
+  expect play(["vb", "", "\r", ctrl_c]) == (130, "")
   expect last_screen().contains(anchor_house)
 }
 
 test "a quick Esc closes the advice, and the next key then views a house" {
-  expect play(["v{down}a", "{escape}v", "\x03"]) == (130, "")
+  expect play(["v{down}a", "{escape}v", ctrl_c]) == (130, "")
   expect last_screen().contains(anchor_house) and not last_screen().contains("Best move")
 }
 
 test "a quick Esc closes the question, so y doesn't quit" {
-  expect play(["vq", "{escape}y", "\x03"]) == (130, "")
+  expect play(["vq", "{escape}y", ctrl_c]) == (130, "")
   expect not last_screen().contains("Quit this season?")
 }
 
 test "in a window that's too small, Ctrl-Z suspends, and q prints nothing if nobody is housed" {
   Terminal.after(1500ms, 79, 24)
   Signals.after(1500ms, :winch)
-  expect play([each("v", "vq", "va"), "\x1a", "q"]) == (0, "")
+  expect play([each("v", "vq", "va"), ctrl_z, "q"]) == (0, "")
   expect Stdout.out.utf8_lossy().count(leave_screen) == 2
 }

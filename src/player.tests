@@ -3,13 +3,9 @@ import extra/term_ui as ui
 import extra/tui { Event, Frame, Key, Mods, MouseAction, MouseEvent }
 import ./expert
 import ./game { Game }
+import ./keystrokes { down, home }
 import ./review { Ledger }
 import ./view
-
-pub const down = "\x1b[B"
-pub const right = "\x1b[C"
-pub const home = "\x1b[H"
-pub const escape = "\x1b"
 
 // What the game sends to put the terminal's own screen back.
 pub const leave_screen = "\x1b[?1049l"

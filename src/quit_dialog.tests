@@ -1,27 +1,27 @@
 // These tests play the game by its keys, with no terminal.
 import random
 import extra/tui { Event }
-import ./player { Player, clicks, down, escape, every_key, lines_of, right }
+import ./keystrokes { down, escape, quick_family, quick_season, right, up }
+import ./player { Player, clicks, every_key, lines_of }
 
 const question = "Quit this season? It isn't saved."
-const whole_season = "vb\rn".repeat(6)
-const last_debrief = "vb\rn".repeat(5) + "vb\r"
+const last_debrief = quick_family.repeat(5) + "vb\r"
 
 // The keys that lead to each kind of screen in a season that's under way.
 const scenes: List<Text> = [
   "v",
   "v?",
-  "vuoo{down.repeat(15)}\x1b[A",
+  "vuoo{down.repeat(15)}{up}",
   "vrdlpsw",
   "vt",
   "v{down}a",
   "v{down}vb{down}",
-  "v{down}".repeat(15) + "b{down.repeat(12)}\x1b[A",
+  "v{down}".repeat(15) + "b{down.repeat(12)}{up}",
   "vb\r",
   "v{down}vb\r{right}{down}",
   "vb\r?",
-  "vb\rn",
-  "vb\rn?",
+  quick_family,
+  "{quick_family}?",
   last_debrief,
 ]
 
@@ -34,7 +34,7 @@ fn Player.resize(edit self, columns: Int, rows: Int) -> Text {
 
 test "q quits at once before the first viewing, and after the end of the season" {
   var player = Player.new(11)
-  _ = player.press(each("", "w", "?", "b", whole_season, whole_season + "?", whole_season + "p"))
+  _ = player.press(each("", "w", "?", "b", quick_season, quick_season + "?", quick_season + "p"))
   expect not player.session.has_quit()
   _ = player.press("q")
   expect player.session.has_quit()

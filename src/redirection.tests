@@ -2,6 +2,7 @@
 import server/scenarios {
   CommandResult, HostProcess, becomes_true, run_command, start_command, wait,
 }
+import ./keystrokes { ctrl_c, quick_family, quick_season }
 import ./main as program
 import ./player { leave_screen }
 
@@ -16,7 +17,7 @@ fn start_playing(keys: Str, has_piped_output: Bool) -> HostProcess {
 
 test "a pipe gets just the results, and the screens go to the terminal" with scenarios {
   (keys, ending, status, lines) = each(
-    ("vb\r", "\x03", 130, "Seed 11, 1 of 6 families: me $430, the expert $1,305.\n"),
+    ("vb\r", ctrl_c, 130, "Seed 11, 1 of 6 families: me $430, the expert $1,305.\n"),
     ("", "q", 0, ""),
   )
 
@@ -39,9 +40,8 @@ test "piped input is refused, with a message that says what to do" with scenario
 }
 
 test "however I quit, a pipe gets what the terminal would be left with" with scenarios {
-  season = "vb\rn".repeat(6)
-  keys = each("v", "tvb\r", "{season}pvb\rnvb")
-  ending = each("qy", "\x03", "q\x03", "a small window", "SIGTERM", "SIGHUP")
+  keys = each("v", "tvb\r", "{quick_season}p{quick_family}vb")
+  ending = each("qy", ctrl_c, "q{ctrl_c}", "a small window", "SIGTERM", "SIGHUP")
   scenarios.run(program.main, autostart: false, () => {
     apps = [start_playing(keys, false), start_playing(keys, true)]
     for app in apps {
@@ -59,8 +59,9 @@ test "however I quit, a pipe gets what the terminal would be left with" with sce
 
     [plain, piped] = apps
     expect plain.wait_for_exit(2s) is some(status) and piped.wait_for_exit(2s) == status
-    (screens, some(left)) = plain.terminal_output().cut_text(leave_screen) else panic("it's stuck")
-    expect piped.stdout() == left.replace("\r\n", "\n") and left.is_empty() == (keys == "v")
+    (screens, some(printed)) =
+      plain.terminal_output().cut_text(leave_screen) else panic("it's stuck")
+    expect piped.stdout() == printed.replace("\r\n", "\n") and printed.is_empty() == (keys == "v")
     expect piped.terminal_output() == screens + leave_screen
   })
 }

@@ -1,7 +1,10 @@
 // These tests read judgment and luck off the screen. review.tests checks how they're worked out.
 import random
 import ./expert
-import ./player { Player, dollars, down, escape, home, ledger_words, lines_of, right, words_of }
+import ./keystrokes {
+  down, end, escape, home, left, page_down, page_up, right, shift_tab, up, view_all,
+}
+import ./player { Player, dollars, ledger_words, lines_of, words_of }
 
 // Returns the rows that a search's table should have.
 fn expected_rows(reviewed: Review) -> List<Text> {
@@ -76,7 +79,7 @@ test "luck is green when it's good and red when it's bad, and so are choosing an
   _ = if each(true, false) {
     player.copy_expert()
   } else {
-    player.press(each("v{down}vb\r", "v{down}".repeat(40) + "b\r"))
+    player.press(each("v{down}vb\r", view_all + "b\r"))
   }
 
   ledger = player.state.round.debrief?.player.ledger else panic("there's no debrief")
@@ -112,8 +115,7 @@ test "the explanation of an early booking of the worst house can be read whole" 
   var player = Player.new(u64(each(1..=40)))
   screen = player.press("v{down}".repeat(each(2, 6)) + "b{down.repeat(5)}\r")
   reviewed = player.state.round.debrief?.player else panic("there's no debrief")
-  expect words_of(player.press("\x1b[F"))
-    .contains(commentary.explain(reviewed, reviewed.steps.size - 1))
+  expect words_of(player.press(end)).contains(commentary.explain(reviewed, reviewed.steps.size - 1))
   expect not screen.contains("…")
 }
 
@@ -157,18 +159,7 @@ test "the expert's move is still highlighted after the help or a small window" {
 }
 
 // The keys that move the highlight.
-const moves: List<Text> = [
-  down,
-  "\x1b[A",
-  right,
-  "\x1b[D",
-  "\t",
-  "\x1b[Z",
-  home,
-  "\x1b[F",
-  "\x1b[5~",
-  "\x1b[6~",
-]
+const moves: List<Text> = [down, up, right, left, "\t", shift_tab, home, end, page_up, page_down]
 
 // Returns the highlighted row and its explanation.
 fn Player.place(edit self) -> (Text, List<Text>) { (@selected_row(), lines_of(@press(""))[16..20]) }

@@ -1,7 +1,8 @@
 // These tests play by the keys, and are here because they have to reach into a round.
 import extra/tui { Event, Key, Run }
+import ./keystrokes { down, quick_family }
 import ./listing { Grade, Odds, Roll }
-import ./player { Player, down }
+import ./player { Player }
 
 test "nothing on the screen depends on a house that hasn't been viewed" (
   seed: u64,
@@ -110,7 +111,7 @@ test "nor does the coach" {
 test "nor does any other key or click, for any family" (seed: u64) {
   set_time_limit(120s)
   var start = Player.new(seed), rng = random.new(seed), turns = List<Turn>()
-  _ = start.press("vb\rn".repeat(rng.below(6)))
+  _ = start.press(quick_family.repeat(rng.below(6)))
   var player = copy start
   for _ in 0..40 {
     event = rng.choice(player.events()) else panic("no key works")

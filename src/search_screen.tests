@@ -3,9 +3,10 @@
 import random
 import extra/tui
 import ./findings { finding }
+import ./keystrokes { down, quick_family }
 import ./knowledge { Viewing }
 import ./listing { Odds, Outcome }
-import ./player { Player, dollars, down, lines_of, words_of }
+import ./player { Player, dollars, lines_of, words_of }
 
 fn outcomes(entry: Listing) -> List<(Text, Grade, Outcome)> {
   Odds { poor, fair, great } = entry.odds
@@ -117,7 +118,7 @@ fn Player.expect_highlighted(edit self, house: Size) {
 test "every figure in a house's row and panel is right, before its viewing and after" {
   seed = each(1..=6)
   var player = Player.new(u64(seed)), rng = random.new(seed)
-  _ = player.press("vb\rn".repeat(seed - 1))
+  _ = player.press(quick_family.repeat(seed - 1))
   for house in 0..40 {
     player.expect_highlighted(house)
     if rng.below(3) == 0 {

@@ -1,4 +1,5 @@
-import ./player { Player, dollars, down, home, ledger_words, lines_of, words_of }
+import ./keystrokes { down, home, quick_season }
+import ./player { Player, dollars, ledger_words, lines_of, words_of }
 import ./review { Ledger }
 
 fn total(parts: [Ledger]) -> Ledger {
@@ -40,7 +41,7 @@ test "the title bar and the last screen add up the debriefs of a season" {
 
 test "a season of booking the first house says to work on stopping" {
   var player = Player.new(11)
-  lines = lines_of(player.press("vb\rn".repeat(6)))
+  lines = lines_of(player.press(quick_season))
   expect lines[5] == "The Moreaus $945 -$30 -$485 $0 $430"
   expect lines[12] == "You $5,741 -$246 -$4,260 -$85 $1,150"
   expect lines.has("Work on your stopping: too soon cost $4,260, too late $0.")
@@ -85,7 +86,7 @@ test "just the coached families are marked, even if the tip is ignored, and so i
 
   expect lines_of(player.press("")) == summary
   expect not player.press("p").contains("coached")
-  expect not player.press("vb\rn".repeat(6)).contains("coach")
+  expect not player.press(quick_season).contains("coach")
 }
 
 test "following ten tips for each family is good choosing and late stopping" {

@@ -4,8 +4,9 @@ import extra/tui
 import ./commentary
 import ./expert
 import ./house { Feature }
+import ./keystrokes { down, escape, home, quick_family, quick_season, right, view_all }
 import ./listing { Odds }
-import ./player { Player, down, escape, home, right, words_of }
+import ./player { Player, words_of }
 import ./search { Search }
 import ./shortlist { Filter, Shortlist }
 
@@ -113,7 +114,7 @@ test "r, u, f, c and o do what the help says" {
 
 test "filters, the order and the highlight start afresh for each family" {
   var player = Player.new(1)
-  screen = player.press("uoo{down}{down}vb\rn")
+  screen = player.press("uoo{down}{down}{quick_family}")
   expect screen.contains("Family 2 of 6") and screen.contains("40 of 40")
   expect player.state.round.shortlist == Shortlist.new()
   expect player.selected_row().contains(player.state.round.search.known.listings[0].house.name)
@@ -189,7 +190,7 @@ test "a season can be played to its end, and another begun" {
 test "another season has the next seed's houses, and 0 follows the largest" {
   (seed, next) = each((u64(7), u64(8)), (u64.max_value(), u64(0)))
   var player = Player.new(seed)
-  expect player.press("vb\rn".repeat(6)).contains("--seed {seed}")
+  expect player.press(quick_season).contains("--seed {seed}")
   expect player.press("p").contains("You $0  Expert $0")
   expect player.state.seed == next and player.state.round.search == Game.new(next).round.search
 }
@@ -268,9 +269,9 @@ fn score_so_far(state: Game) -> Int {
 
 test "a search of every house can be reviewed, with nothing cut off" {
   var player = Player.new(each(1, 2, 3))
-  expect not player.press("v{down}".repeat(40)).contains("…")
+  expect not player.press(view_all).contains("…")
   expect not player.press("b{down.repeat(39)}").contains("…")
-  _ = player.press("\r\x1b[H")
+  _ = player.press("\r{home}")
   debrief = player.state.round.debrief else panic("there's no debrief")
   expect debrief.player.steps.size == 41
   for step in 0..41 {
@@ -283,7 +284,7 @@ test "a search of every house can be reviewed, with nothing cut off" {
 
 test "a screen of any size can be drawn" (columns: u8, rows: u8) {
   var player = Player.new(1)
-  _ = player.press(each("", "?", "vt", "v{down}a", "vb", "vb\r", "vb\rn".repeat(6)))
+  _ = player.press(each("", "?", "vt", "v{down}a", "vb", "vb\r", quick_season))
   player.session.resize((Int(columns), Int(rows)))
   _ = player.frame()
 }
@@ -333,8 +334,8 @@ const scenes: List<Text> = [
   "tvt",
   "v{down}a",
   "vb\r",
-  "vb\rn",
-  "vb\rn".repeat(6),
+  quick_family,
+  quick_season,
 ]
 
 // A screen could take a key without listing it, so this adds every character.
@@ -412,13 +413,13 @@ test "the title bar says Coached from a coached family's booking to the end of t
     expect player.title(keys).ends_with(" Coached $660  Expert $1,305")
   }
 
-  expect player.title(" " + "vb\rn".repeat(5)).ends_with(" Coached $1,380  Expert $6,010")
+  expect player.title(" " + quick_family.repeat(5)).ends_with(" Coached $1,380  Expert $6,010")
   expect player.title("p").ends_with(" You $0  Expert $0")
 }
 
 test "a family that I'm still searching for doesn't mark the title bar" {
   var player = Player.new(11)
-  expect player.title("vb\rnt").ends_with(" You $430  Expert $1,305")
+  expect player.title("{quick_family}t").ends_with(" You $430  Expert $1,305")
   expect player.title("vb\r").ends_with(" Coached $625  Expert $2,615")
   expect player.state.results().map(season => commentary.result_line(season))
     == ["Seed 11, 2 of 6 families: me $625, the expert $2,615. With coaching for 1 of 2 families."]
@@ -426,7 +427,7 @@ test "a family that I'm still searching for doesn't mark the title bar" {
 
 test "the title bar is whole at 80 columns, even with a coached loss of five figures" {
   (choice, total) = each(("", "-$5,720"), (down.repeat(39), "-$10,580"))
-  family = "v{down}".repeat(40) + "b{choice}\r"
+  family = view_all + "b{choice}\r"
   var player = Player.new(11)
   expect words_of(player.title("t{home}{family}" + "n{family}".repeat(3)))
     == "ONE MORE VIEWING Family 4 of 6 · high season Coached {total} Expert $4,440"
