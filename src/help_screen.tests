@@ -2,8 +2,7 @@ import ./player { Player, lines_of, words_of }
 
 test "every word of the help can be read in any window that's large enough" {
   var player = Player.new(1)
-  player.session.resize((each(80, 81, 96), each(24..=32)))
-  screen = player.press("?")
+  screen = player.resize(each(80, 81, 96), each(24..=32), keys: "?")
   for (title, text) in topics + keys {
     expect words_of(screen).contains(words_of("{title} {text}"))
   }

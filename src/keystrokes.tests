@@ -19,3 +19,17 @@ pub const quick_season = quick_family.repeat(6)
 
 // Views every house, from the top of the list.
 pub const view_all = "v{down}".repeat(40)
+
+// The keys that lead to each kind of screen.
+pub const routes_to_each_screen: List<Text> = [
+  "",
+  "?",
+  "rdlpswu",
+  "v{down}v{down}",
+  "v{down}vb",
+  "tvt",
+  "v{down}a",
+  "vb\r",
+  quick_family,
+  quick_season,
+]

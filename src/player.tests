@@ -1,4 +1,5 @@
 // Plays the game by its keys, with no terminal.
+import random { Rng }
 import extra/term_ui as ui
 import extra/tui { Event, Frame, Key, Mods, MouseAction, MouseEvent }
 import ./expert
@@ -26,6 +27,18 @@ pub fn Player.press(edit self, keys: Str) -> Text {
   @frame().text()
 }
 
+// Resizes the window, types any keys before it's drawn again, and returns the text on the screen.
+pub fn Player.resize(edit self, columns: Int, rows: Int, keys: Str = "") -> Text {
+  @session.resize((columns, rows))
+  @press(keys)
+}
+
+// Makes the window too small, and then large enough again.
+pub fn Player.shrink_and_restore(edit self, columns: Int, rows: Int) {
+  _ = @resize(columns, rows)
+  _ = @resize(80, 24)
+}
+
 // The title bar is in reverse too, and comes first.
 pub fn Player.selected_row(edit self) -> Text {
   ui.highlighted_text(@frame()).lines().last() else panic("nothing is highlighted")
@@ -42,6 +55,11 @@ pub fn Player.send(edit self, event: Event) -> Frame {
 pub fn Player.events(edit self) -> List<Event> {
   _ = @frame()
   @session.active_events().filter(event => event is not :key(:char('q'), _))
+}
+
+// Draws one of `events`.
+pub fn Player.random_event(edit self, edit rng: Rng) -> Event {
+  rng.choice(@events()) else panic("no key works")
 }
 
 // Every key but Ctrl-C, alone and with Shift, Alt or Ctrl, whether or not a screen lists it.

@@ -8,7 +8,7 @@ const question = "Quit this season? It isn't saved."
 const last_debrief = quick_family.repeat(5) + "vb\r"
 
 // The keys that lead to each kind of screen in a season that's under way.
-const scenes: List<Text> = [
+const mid_season_routes: List<Text> = [
   "v",
   "v?",
   "vuoo{down.repeat(15)}{up}",
@@ -27,11 +27,6 @@ const scenes: List<Text> = [
 
 fn is_answer(event: Event) -> Bool { event is :key(:char('y') | :escape, :plain) }
 
-fn Player.resize(edit self, columns: Int, rows: Int) -> Text {
-  @session.resize((columns, rows))
-  @press("")
-}
-
 test "q quits at once before the first viewing, and after the end of the season" {
   var player = Player.new(11)
   _ = player.press(each("", "w", "?", "b", quick_season, quick_season + "?", quick_season + "p"))
@@ -42,7 +37,7 @@ test "q quits at once before the first viewing, and after the end of the season"
 
 test "in between, q asks, and y then quits" {
   var player = Player.new(11)
-  _ = player.press(each(scenes))
+  _ = player.press(each(mid_season_routes))
   screen = player.press("q")
   expect screen.contains(question) and screen.contains("--seed 11 ")
   expect not player.session.has_quit()
@@ -52,7 +47,7 @@ test "in between, q asks, and y then quits" {
 
 test "the question, the whole seed and both keys can be read" {
   var player = Player.new(u64.max_value())
-  _ = player.press(each(scenes))
+  _ = player.press(each(mid_season_routes))
   shown = lines_of(player.press("q"))
   row = shown.find_where(line => line.contains(question)) else panic("it didn't ask")
   expect shown[row + 2].contains(
@@ -106,7 +101,7 @@ test "the sixth debrief still asks, and another season asks with its own seed" {
 test "no single key ends a season that's under way, and y does nothing unasked" {
   set_time_limit(120s)
   var start = Player.new(11)
-  before = start.press(each(scenes))
+  before = start.press(each(mid_season_routes))
   for event in every_key() {
     var player = copy start
     screen = player.send(event).text()
@@ -119,7 +114,7 @@ test "no single key ends a season that's under way, and y does nothing unasked" 
 test "while it asks, no other key or click does anything, and Esc goes back to just where I was" {
   set_time_limit(120s)
   var player = Player.new(11)
-  _ = player.press(each(scenes))
+  _ = player.press(each(mid_season_routes))
   (state, before) = (copy player.state, player.frame().runs())
   asking = player.send(:key(:char('q'), :plain)).runs()
   for event in every_key() + clicks() + [Event.paste("y")] {
@@ -139,7 +134,7 @@ test "a game in which I ask and go back before every move is the same as one in 
   var slipping = copy steady
   for _ in 0..30 {
     if steady.state.is_over() { return }
-    event = rng.choice(steady.events()) else panic("no key works")
+    event = steady.random_event(edit rng)
     expect slipping.press("q").contains(question)
     if not is_answer(event) { _ = slipping.send(event) }
     _ = slipping.press(escape)
@@ -150,7 +145,7 @@ test "a game in which I ask and go back before every move is the same as one in 
 
 test "the question waits while the window is too small, where q quits at once" {
   var player = Player.new(11)
-  _ = player.press(each(scenes))
+  _ = player.press(each(mid_season_routes))
   expect player.press("q").contains(question)
   (columns, rows) = each((60, 20), (79, 24), (80, 23))
   expect not player.resize(columns, rows).contains(question)
@@ -163,11 +158,10 @@ test "the question waits while the window is too small, where q quits at once" {
 
 test "Esc goes back to the same highlight, even if the window was too small meanwhile" {
   var steady = Player.new(11)
-  _ = steady.press(each(scenes))
+  _ = steady.press(each(mid_season_routes))
   var player = copy steady
   _ = player.press("q")
-  _ = player.resize(60, 20)
-  _ = player.resize(80, 24)
+  player.shrink_and_restore(60, 20)
   _ = player.press(escape)
   for keys in ["", down, "\r"] {
     _ = player.press(keys)

@@ -122,23 +122,16 @@ test "the explanation of an early booking of the worst house can be read whole" 
 // The ways to take the debrief off the screen or cover it, and then come back.
 type Detour = help | small_window | question | question_over_help | small_window_over_question
 
-fn Player.make_small_and_large(edit self) {
-  for size in [(79, 24), (80, 24)] {
-    @session.resize(size)
-    _ = @frame()
-  }
-}
-
 // Returns the screen afterward.
 fn Player.go_on(edit self, detour: Detour) -> Text {
   match detour {
     :help => for key in ["?", escape] { _ = @press(key) }
-    :small_window => @make_small_and_large()
+    :small_window => @shrink_and_restore(79, 24)
     :question => for key in ["q", escape] { _ = @press(key) }
     :question_over_help => for key in ["?", "q", escape, " "] { _ = @press(key) }
     :small_window_over_question => {
       _ = @press("q")
-      @make_small_and_large()
+      @shrink_and_restore(79, 24)
       _ = @press(escape)
     }
   }

@@ -114,7 +114,7 @@ test "nor does any other key or click, for any family" (seed: u64) {
   _ = start.press(quick_family.repeat(rng.below(6)))
   var player = copy start
   for _ in 0..40 {
-    event = rng.choice(player.events()) else panic("no key works")
+    event = player.random_event(edit rng)
     if player.try_turn(event) is some(turn) { turns.push(turn) }
   }
 

@@ -4,7 +4,9 @@ import extra/tui
 import ./commentary
 import ./expert
 import ./house { Feature }
-import ./keystrokes { down, escape, home, quick_family, quick_season, right, view_all }
+import ./keystrokes {
+  down, escape, home, quick_family, quick_season, right, routes_to_each_screen, view_all,
+}
 import ./listing { Odds }
 import ./player { Player, words_of }
 import ./search { Search }
@@ -204,23 +206,19 @@ test "the help fits the screen, and no key pays for a viewing behind it" {
 
 test "a small window pauses the game" {
   var player = Player.new(1)
-  player.session.resize(each((79, 24), (80, 23)))
-  expect player.press("v").contains("Make the window")
-  player.session.resize((80, 24))
-  expect player.press("").contains("Nothing viewed yet")
+  (columns, rows) = each((79, 24), (80, 23))
+  expect player.resize(columns, rows, keys: "v").contains("Make the window")
+  expect player.resize(80, 24).contains("Nothing viewed yet")
 }
 
 test "whatever is pressed or clicked, the total is the booked values less the fees" {
   seed = each(1, 2, 3, 4, 5)
   var player = Player.new(u64(seed)), rng = random.new(seed), earlier = 0
   var has_asked = false, whose = "You"
-  _ = player.frame()
   while not player.state.is_over() {
     before = copy player.state
-    event = rng.choice(player.session.active_events()) else panic("no key works")
-    if event is :key(:char('q'), _) { continue }
-    player.session.send_event(event)
-    screen = player.frame().text()
+    event = player.random_event(edit rng)
+    screen = player.send(event).text()
 
     if player.state.past.size > before.past.size { earlier += score_so_far(before) }
     total = earlier + if player.state.is_over() { 0 } else { score_so_far(player.state) }
@@ -237,7 +235,7 @@ test "whatever is pressed or clicked, each season's line has its seed and its la
   var latest = List<Text>(), families = 0
   while earlier.size < 2 {
     (was_over, was_booked) = (player.state.is_over(), player.state.round.search.booked is not none)
-    title = player.send(rng.choice(player.events()) else panic("no key works")).text().lines()[0]
+    title = player.send(player.random_event(edit rng)).text().lines()[0]
     if was_over and not player.state.is_over() {
       earlier.append(latest)
       (latest, families) = ([], 0)
@@ -285,13 +283,12 @@ test "a search of every house can be reviewed, with nothing cut off" {
 test "a screen of any size can be drawn" (columns: u8, rows: u8) {
   var player = Player.new(1)
   _ = player.press(each("", "?", "vt", "v{down}a", "vb", "vb\r", quick_season))
-  player.session.resize((Int(columns), Int(rows)))
-  _ = player.frame()
+  _ = player.resize(Int(columns), Int(rows))
 }
 
 test "the title bar is one unbroken band, which a wide window doesn't stretch" {
   var player = Player.new(1)
-  player.session.resize((200, 40))
+  _ = player.resize(200, 40)
   band = player.frame().runs()[0].filter(run => run.style == look.banner)
   expect tui.row_width(band) == 96
 }
@@ -324,20 +321,6 @@ fn Player.expect_fair(edit self, event: tui.Event) {
   }
 }
 
-// The keys that lead to each kind of screen.
-const scenes: List<Text> = [
-  "",
-  "?",
-  "rdlpswu",
-  "v{down}v{down}",
-  "v{down}vb",
-  "tvt",
-  "v{down}a",
-  "vb\r",
-  quick_family,
-  quick_season,
-]
-
 // A screen could take a key without listing it, so this adds every character.
 fn Player.events_and_characters(edit self) -> List<tui.Event> {
   var events = @events()
@@ -347,7 +330,7 @@ fn Player.events_and_characters(edit self) -> List<tui.Event> {
 
 test "on no screen does a key change a house, undo a move, or charge a fee unless it views one" {
   var start = Player.new(1)
-  _ = start.press(each(scenes))
+  _ = start.press(each(routes_to_each_screen))
   for event in start.events_and_characters() {
     var player = copy start
     player.expect_fair(event)
@@ -357,22 +340,19 @@ test "on no screen does a key change a house, undo a move, or charge a fee unles
 test "nor does any run of keys and clicks" (seed: u64) {
   set_time_limit(120s)
   var player = Player.new(seed), rng = random.new(seed)
-  for _ in 0..60 {
-    player.expect_fair(rng.choice(player.events()) else panic("no key works"))
-  }
+  for _ in 0..60 { player.expect_fair(player.random_event(edit rng)) }
 }
 
 test "in a small window, only quitting works, and the game then goes on from where it was" {
   var start = Player.new(1)
-  screen = start.press(each(scenes))
+  screen = start.press(each(routes_to_each_screen))
   size = each((79, 24), (80, 23))
   for event in start.events_and_characters() {
     var player = copy start
-    player.session.resize(size)
+    player.session.resize(size)  // The event comes before the window is drawn again.
     expect player.send(event).text().contains("Make the window")
     expect player.session.has_quit() == (event == :key(:char('q'), :plain))
-    player.session.resize((80, 24))
-    if not player.session.has_quit() { expect player.press("") == screen }
+    if not player.session.has_quit() { expect player.resize(80, 24) == screen }
   }
 }
 
@@ -390,8 +370,9 @@ fn keys_after_escape() -> List<Text> {
 test "on every screen, Esc and another key do the same together as they do slowly" {
   set_time_limit(120s)
   scrolled = "v{down}".repeat(20)
+  others: List<Text> = ["vq", "vbq", "vaq", "v?q", scrolled, "{scrolled}b\r{right}"]
   var start = Player.new(1)
-  _ = start.press(each(scenes + ["vq", "vbq", "vaq", "v?q", scrolled, "{scrolled}b\r{right}"]))
+  _ = start.press(each(routes_to_each_screen + others))
   _ = start.press(each("", "?"))
   var escaped = copy start
   _ = escaped.press(escape)
