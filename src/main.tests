@@ -207,11 +207,15 @@ test "it says so, once, if the results can't be written" {
 }
 
 // Returns what the terminal showed just before the game ended.
-fn last_screen() -> Text {
+fn last_frame() -> tui.Frame {
+  output = Stdout.out.utf8_lossy()
+  [.., screens, _] = output.split_text(leave_screen).list() else panic("nothing was shown")
   var pane = tui.Pane.new(80, 24, 0)
-  _ = pane.push(Stdout.out.cut_bytes(leave_screen).0)
-  pane.frame(0).text()
+  _ = pane.push(screens)
+  pane.frame(0)
 }
+
+fn last_screen() -> Text { last_frame().text() }
 
 const anchor_house = "★ Anchor House $670 - fees $40 = $630 if you stop now"
 
@@ -230,6 +234,24 @@ test "a quick Esc closes the advice, and the next key then views a house" {
 test "a quick Esc closes the question, so y doesn't quit" {
   expect play(["vq", "{escape}y", ctrl_c]) == (130, "")
   expect not last_screen().contains("Quit this season?")
+}
+
+test "a terminal's reply isn't read as keys" {
+  _ = play(["v", ctrl_c])
+  before = last_frame()
+  expect before.text().contains("★ Alder Villa")
+  expect play(["v", "{escape}]11;rgb:1a1a/1a1a/1a1a\x07", ctrl_c]) == (130, "")
+  expect last_frame().runs() == before.runs()
+}
+
+test "the booking dialog is just as it was after Ctrl-Z, and then books the highlighted house" {
+  choosing = "v{down}vb{down}"
+  expect play([choosing, ctrl_z, ctrl_c]) == (130, "")
+  expect Stdout.out.utf8_lossy().count(leave_screen) == 2
+  expect last_screen().contains("Book which house?")
+  expect ui.highlighted_text(last_frame()).lines().any(line => line.starts_with("Alder Villa "))
+  expect play([choosing, ctrl_z, "\rqy"])
+    == (0, "Seed 11, 1 of 6 families: me $420, the expert $1,305.\n")
 }
 
 test "in a window that's too small, Ctrl-Z suspends, and q prints nothing if nobody is housed" {

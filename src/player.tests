@@ -50,6 +50,16 @@ pub fn Player.send(edit self, event: Event) -> Frame {
   @frame()
 }
 
+// Returns the text on the screen after a click. Rows and columns count from 1 here.
+pub fn Player.click(edit self, row: Int, column: Int) -> Text {
+  actions: List<MouseAction> = [:press(:left), :release(:left)]
+  for act in actions {
+    _ = @send(:mouse(MouseEvent { act, column: column - 1, row: row - 1, mods: :plain }))
+  }
+
+  @press("")
+}
+
 // Returns every key and click that the screen listens for but q, including any that are added
 // later.
 pub fn Player.events(edit self) -> List<Event> {

@@ -100,6 +100,13 @@ test "booking too soon, and not the best house, is partly choosing and partly st
   expect lines_of(screen)[21] == "You $945 -$65 -$216 -$49 $615"
 }
 
+test "stopping at the right time, but not on the best house, is all choosing" {
+  var player = Player.new(11)
+  screen = player.press("tv".repeat(6) + "b{down}\r")
+  expect screen.contains("The right time to stop, but Saltwind Nook was worth $610 more.")
+  expect lines_of(screen)[21] == "You $945 -$610 $0 +$360 $695 coached"
+}
+
 test "the figures for stopping too soon are made to agree" {
   (choice, ending) = each(
     ("", "The rest comes from later viewings."),
@@ -149,6 +156,15 @@ test "the expert's move is still highlighted after the help or a small window" {
   expect player.selected_row().starts_with("Rowan Nook")
   _ = player.press("nvb\r")
   expect player.selected_row().contains(" book ") and player.session.focused_name() == "player"
+}
+
+test "a click highlights and explains one of the expert's moves, which stays through the help" {
+  var player = Player.new(11)
+  _ = player.press("vb\r")
+  screen = player.click(row: 7, column: 50)
+  expect player.selected_row().starts_with("Rowan Nook")
+  expect lines_of(screen)[16].starts_with("Sound. Rowan Nook had a cutoff of $1,050.")
+  expect player.press("??") == screen and player.selected_row().starts_with("Rowan Nook")
 }
 
 // The keys that move the highlight.

@@ -168,3 +168,10 @@ test "a great outcome is green, a fair one yellow and a poor one red" {
   expect player.frame().runs()[line].first_where(run => run.text.contains("$"))?.style.color
     == color
 }
+
+test "a click highlights a house without viewing it" {
+  var player = Player.new(11)
+  expect player.click(row: 8, column: 10).contains("Nothing viewed yet")
+  expect player.selected_row().trim().starts_with("Beacon House")
+  expect player.press("v").contains("★ Beacon House $420 - fees $65 = $355 if you stop now")
+}

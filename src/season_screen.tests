@@ -1,4 +1,4 @@
-import ./keystrokes { down, home, quick_season }
+import ./keystrokes { down, end, home, quick_season }
 import ./player { Player, dollars, ledger_words, lines_of, words_of }
 import ./review { Ledger }
 
@@ -47,6 +47,15 @@ test "a season of booking the first house says to work on stopping" {
   expect lines.has("Work on your stopping: too soon cost $4,260, too late $0.")
   expect lines.has("Your rank, on judgment alone: tourist.")
   expect lines.has("To play these houses again, start with --seed 11")
+}
+
+test "a season of booking the worst house says to work on choosing, and the help comes back to it" {
+  var player = Player.new(11)
+  screen = player.press(("tv".repeat(4) + "b{end}\rn").repeat(6))
+  expect lines_of(screen)[12] == "You $5,741 -$3,720 -$841 -$150 $1,030"
+  expect screen.contains("Work on your choosing: it cost $3,720.")
+  expect player.press("?p").contains("The job") and player.state.seed == 11
+  expect player.press(" ") == screen
 }
 
 test "a flawless season has nothing to work on" {
