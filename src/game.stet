@@ -11,7 +11,20 @@ pub const weeks: List<Week> = [:quiet, :usual, :peak, :peak, :usual, :quiet]
 pub data Placement { family_name: Text, player: Ledger, expert: Ledger, is_coached: Bool }
 
 // How a season went. It covers just the families that were housed, of whom `coached` were coached.
-pub data Summary { seed: u64, families: Size, coached: Size, player: Ledger, expert: Ledger }
+pub data Summary {
+  seed: u64,
+  families: Size = 0,
+  coached: Size = 0,
+  player: Ledger = Ledger {},
+  expert: Ledger = Ledger {},
+}
+
+fn Summary.add(edit self, placement: Placement) {
+  @families += 1
+  if placement.is_coached { @coached += 1 }
+  @player.add(placement.player)
+  @expert.add(placement.expert)
+}
 
 pub type Game {
   pub readonly seed: u64,
@@ -55,21 +68,26 @@ pub fn Game.is_under_way(self) -> Bool {
   not @is_over() and (not @past.is_empty() or not @round.search.known.viewings.is_empty())
 }
 
+// Returns the family whose debrief is open, which isn't in `past` yet.
+fn Game.just_housed(self) -> Placement? {
+  if @is_over() { return none }
+  debrief = try @round.debrief
+  Placement {
+    family_name: @round.guests.name,
+    player: debrief.player.ledger,
+    expert: debrief.expert.ledger,
+    is_coached: @round.is_coached,
+  }
+}
+
 // Moves on to the next family, or ends the season. It does nothing until this one is housed.
 pub fn Game.advance(edit self) {
   claim @housed() == (old self).housed()
   claim @past == @housed()
   claim @seed == old @seed and @earlier == old @earlier
 
-  if @is_over() { return }
-  debrief = @round.debrief else return
-  @past.push(Placement {
-    family_name: @round.guests.name,
-    player: debrief.player.ledger,
-    expert: debrief.expert.ledger,
-    is_coached: @round.is_coached,
-  })
-
+  placement = @just_housed() else return
+  @past.push(placement)
   if not @is_over() { @round = deal(@seed, @past.size) }
 }
 
@@ -85,27 +103,20 @@ pub fn Game.play_again(edit self) {
   self = Game { ..Game.new(@seed +% 1), earlier: @results() }
 }
 
-// Returns the player's total and the expert's, for every family that's been housed.
-pub fn Game.totals(self) -> (Ledger, Ledger) {
+// Sums up this season so far, for the title bar, the season's screen and the printed line.
+pub fn Game.summary(self) -> Summary {
   // **Exact total.** Each family that's been housed counts once.
-  claim is_total(result.0, @housed().map(each => each.player))
-  claim is_total(result.1, @housed().map(each => each.expert))
+  claim result.seed == @seed and is_summary(result, @housed())
 
-  var player = Ledger {}, expert = Ledger {}
+  var season = Summary { seed: @seed }
   for at, placement in @past {
-    invariant is_total(player, @past[..at].map(each => each.player))
-    invariant is_total(expert, @past[..at].map(each => each.expert))
+    invariant season.seed == @seed and is_summary(season, @past[..at])
 
-    player.add(placement.player)
-    expert.add(placement.expert)
+    season.add(placement)
   }
 
-  if not @is_over() and @round.debrief is some(debrief) {
-    player.add(debrief.player.ledger)
-    expert.add(debrief.expert.ledger)
-  }
-
-  (player, expert)
+  if @just_housed() is some(placement) { season.add(placement) }
+  season
 }
 
 // Returns every season of this run in which a family was housed, oldest first.
@@ -116,30 +127,8 @@ pub fn Game.results(self) -> List<Summary> {
   claim if not @housed().is_empty() { result.last() == @summary() }
 
   var seasons = copy @earlier
-  if @summary() is some(latest) { seasons.push(latest) }
+  if not @past.is_empty() or @just_housed() is not none { seasons.push(@summary()) }
   seasons
-}
-
-// Sums up this season so far, or returns none if nobody has been housed.
-pub fn Game.summary(self) -> Summary? {
-  claim (result is none) == @housed().is_empty()
-  claim if result is some(season) {
-    season.seed == @seed
-      and season.families == @housed().size
-      and season.coached == @housed().count(each => each.is_coached)
-      and is_total(season.player, @housed().map(each => each.player))
-      and is_total(season.expert, @housed().map(each => each.expert))
-  }
-
-  var families = @past.size, coached = @past.count(placement => placement.is_coached)
-  if not @is_over() and @round.debrief is not none {
-    families += 1
-    if @round.is_coached { coached += 1 }
-  }
-
-  if families == 0 { return none }
-  (player, expert) = @totals()
-  Summary { seed: @seed, families, coached, player, expert }
 }
 
 // Every family that's been housed, including one whose debrief is still open.
@@ -149,6 +138,13 @@ pub spec fn Game.housed(self) -> [Placement] {
   (player, expert) = (both.player.ledger, both.expert.ledger)
   @past
     + [Placement { family_name: @round.guests.name, player, expert, is_coached: @round.is_coached }]
+}
+
+spec fn is_summary(season: Summary, placements: [Placement]) -> Bool {
+  season.families == placements.size
+    and season.coached == placements.count(each => each.is_coached)
+    and is_total(season.player, placements.map(each => each.player))
+    and is_total(season.expert, placements.map(each => each.expert))
 }
 
 spec fn is_total(total: Ledger, parts: [Ledger]) -> Bool {

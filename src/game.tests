@@ -16,15 +16,16 @@ test "a season has six different families, and its score is the sum of theirs" (
   for number in 0..6 {
     expect not state.is_over()
     total += state.house_family(1 + number % 2)
-    expect state.totals().0.score == total
+    expect state.summary().player.score == total
     state.advance()
-    expect state.totals().0.score == total
+    expect state.summary().player.score == total
   }
 
   state.advance()
-  expect state.is_over() and state.totals().0.score == total
+  expect state.is_over() and state.summary().player.score == total
   expect Set.of(state.past.map(placement => placement.family_name)).size == 6
-  expect state.totals().1.loss == 0 and state.totals().1.par == state.totals().0.par
+  expect state.summary().expert.loss == 0
+    and state.summary().expert.par == state.summary().player.par
 }
 
 test "a family can't be skipped" {
@@ -50,7 +51,7 @@ test "a season is under way from its first viewing until its last debrief is lef
 test "a summary counts a family, its fees and its coaching from its booking, and just once" {
   helped: List<Int> = each([], [0], [5], [1, 2, 4])
   var state = Game.new(11), total = 0
-  expect state.summary() is none
+  expect state.summary() == Summary { seed: 11 }
   for number in 0..6 {
     before = state.summary()
     if helped.has(number) { state.round.ask_for_tip() }
@@ -58,7 +59,7 @@ test "a summary counts a family, its fees and its coaching from its booking, and
     expect state.summary() == before
 
     total += state.house_family(2)
-    summary = state.summary() else panic("a family was housed")
+    summary = state.summary()
     expect summary.seed == 11 and summary.families == number + 1 and summary.player.score == total
     expect summary.coached == helped.count(family => family <= number)
     state.advance()
@@ -95,7 +96,7 @@ test "a seed gives the same season however it's played" {
     thorough.advance()
   }
 
-  expect hasty.totals().1 == thorough.totals().1
+  expect hasty.summary().expert == thorough.summary().expert
 }
 
 test "fees rise to high season and fall again, and each catalog is for the family that's shown" {

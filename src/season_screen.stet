@@ -1,15 +1,13 @@
 // The screen that sums up a season.
 import extra/term_ui as ui
 import ./commentary
-import ./game { Game }
+import ./game { Game, Summary }
 import ./look { accent, muted, strong }
 import ./review_screen { ledger_heading, ledger_line }
 
 pub fn show(state: Game) {
-  (player, expert) = state.totals()
-  families = state.past.size
+  Summary { seed, families, coached, player, expert } = state.summary()
   loss = commentary.per_family(player.loss, families)
-  coached = state.past.count(placement => placement.is_coached)
   ui.column(padding: (2, 1), () => {
     ui.label(
       commentary.verdict(loss, commentary.per_family(player.luck(), families)),
@@ -33,7 +31,7 @@ pub fn show(state: Game) {
     })
 
     ui.label(commentary.rank_line(loss, coached, families), style: accent)
-    ui.label(commentary.how_to_replay(state.seed), style: muted)
+    ui.label(commentary.how_to_replay(seed), style: muted)
   })
 
   ui.spacer()

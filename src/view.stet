@@ -76,8 +76,8 @@ fn current_screen(edit state: Game) {
 }
 
 fn title_bar(state: Game) {
-  (player, expert) = state.totals()
-  whose = if state.summary() is some(season) and season.coached > 0 { "Coached" } else { "You" }
+  season = state.summary()
+  whose = if season.coached > 0 { "Coached" } else { "You" }
   progress = if state.is_over() {
     "End of the season"
   } else {
@@ -87,6 +87,6 @@ fn title_bar(state: Game) {
   ui.row(gap: 2, padding: (1, 0), style: look.banner, () => {
     ui.label("ONE MORE VIEWING")
     ui.label(progress, width: :fill)
-    ui.label("{whose} {money(player.score)}  Expert {money(expert.score)}")
+    ui.label("{whose} {money(season.player.score)}  Expert {money(season.expert.score)}")
   })
 }
