@@ -1,101 +1,14 @@
-// Puts a review, a season's result and what the coach says into words.
+// Puts a review and what the coach says into words.
 import ./coach { Advice, Tip }
 import ./expert
-import ./game { Summary }
 import ./knowledge { Knowledge }
 import ./look { money }
-import ./review { Ledger, Review, Step }
+import ./rating
+import ./review { Review, Step }
 
-// Shares out a season's loss or luck, rounding away from zero.
-pub fn per_family(total: Int, families: Size) -> Int {
-  require families > 0
-
-  // The rounding never brings a season within a limit that it's really over, nor the reverse.
-  claim result.sign() == total.sign()
-  claim every limit: Size { (result.abs() <= limit) == (total.abs() <= limit * families) }
-
-  total.sign() * total.abs().ceil_div(families)
-}
-
-// `loss` and `luck` are dollars for each family, here and below.
+// `loss` and `luck` are dollars for each family.
 pub fn verdict(loss: Size, luck: Int) -> Text {
-  "{judgment_word(loss)} judgment, {luck_word(luck)} luck."
-}
-
-table judgment_word(loss: Size) -> Str {
-  0        => "Flawless"
-  1..=30   => "Good"
-  31..=100 => "Shaky"
-  else     => "Poor"
-}
-
-fn luck_word(luck: Int) -> Str {
-  if luck > 50 { "good" } else if luck < -50 { "bad" } else { "ordinary" }
-}
-
-pub fn rank_line(loss: Size, coached: Size, families: Size) -> Text {
-  if coached == 0 {
-    "Your rank, on judgment alone: {rank(loss)}."
-  } else {
-    "Your rank, with coaching for {coached} of {families} families: {rank(loss)}."
-  }
-}
-
-// The line that's left on the terminal for a season. It's plain text, for pasting.
-pub fn result_line(season: Summary) -> Text {
-  Summary { seed, families, coached, player, expert: rival } = season
-  scores = "me {money(player.score)}, the expert {money(rival.score)}"
-  opening = "Seed {seed}, {families} of {game.weeks.size} families: {scores}."
-  coaching = "coaching for {coached} of {families.with_noun("family", "families")}"
-  if families < game.weeks.size {
-    return if coached == 0 { opening } else { "{opening} With {coaching}." }
-  }
-
-  title = rank(per_family(player.loss, families))
-  if coached == 0 {
-    "{opening} My rank: {title}."
-  } else {
-    "{opening} My rank, with {coaching}: {title}."
-  }
-}
-
-table rank(loss: Size) -> Str {
-  0         => "the expert's equal"
-  1..=30    => "head of lettings"
-  31..=100  => "trusted agent"
-  101..=200 => "keeper of the keys"
-  else      => "tourist"
-}
-
-// Splits the gap between the two scores into judgment and luck.
-pub fn comparison(player: Ledger, rival: Ledger) -> Text {
-  lead = player.score - rival.score
-  outcome = if lead == 0 {
-    "You tied with the expert."
-  } else if lead > 0 {
-    "You beat the expert by {money(lead)}."
-  } else {
-    "The expert beat you by {money(-lead)}."
-  }
-
-  edge = player.luck() - rival.luck()
-  luck = if edge == 0 {
-    "luck favored neither of you"
-  } else {
-    "luck favored {if edge > 0 { "you" } else { "the expert" }} by {money(edge.abs())}"
-  }
-
-  "{outcome} Your mistakes cost {money(player.loss)}, and {luck}."
-}
-
-// Says which side of judgment cost more, or returns none if nothing was lost.
-pub fn what_to_work_on(season: Ledger) -> Text? {
-  if season.loss == 0 { return none }
-  if season.choosing() >= season.stopping() {
-    "Work on your choosing: it cost {money(season.choosing())}."
-  } else {
-    "Work on your stopping: too soon cost {money(season.too_soon)}, too late {money(season.too_late)}."
-  }
+  "{rating.of_judgment(loss)} judgment, {rating.of_luck(luck)} luck."
 }
 
 const later_viewings = "The rest comes from later viewings."
@@ -208,5 +121,3 @@ fn is_best(known: Knowledge, house: Size) -> Bool {
   known.viewing_of(house).map(seen => known.value_of(seen))
     == known.best().map(best => known.value_of(best))
 }
-
-pub fn how_to_replay(seed: u64) -> Text { "To play these houses again, start with --seed {seed}" }

@@ -64,54 +64,7 @@ test verdict {
   101, 0   => "Poor judgment, ordinary luck."
 }
 
-test "a lucky win isn't called good judgment, nor an unlucky loss bad" {
-  rival = Ledger { par: 1000, score: 900 }
-  lucky = Ledger { par: 1000, loss: 250, score: 1300 }
-  expect verdict(lucky.loss, lucky.luck()) == "Poor judgment, good luck."
-  expect comparison(lucky, rival)
-    == "You beat the expert by $400. Your mistakes cost $250, and luck favored you by $650."
-
-  unlucky = Ledger { par: 1000, loss: 10, score: 500 }
-  expect verdict(unlucky.loss, unlucky.luck()) == "Good judgment, bad luck."
-  expect comparison(unlucky, rival)
-    == "The expert beat you by $400. Your mistakes cost $10, and luck favored the expert by $390."
-  expect comparison(rival, rival)
-    == "You tied with the expert. Your mistakes cost $0, and luck favored neither of you."
-}
-
-test "it says to work on choosing unless stopping cost more" {
-  (loss, too_soon, too_late, lesson) = each(
-    (1, 0, 0, "Work on your choosing: it cost $1."),
-    (2400, 700, 500, "Work on your choosing: it cost $1,200."),
-    (2399, 700, 500, "Work on your stopping: too soon cost $700, too late $500."),
-    (1, 0, 1, "Work on your stopping: too soon cost $0, too late $1."),
-  )
-
-  expect what_to_work_on(Ledger { loss, too_soon, too_late }) == lesson
-  expect what_to_work_on(Ledger { par: 900, score: 100 }) is none
-}
-
 test "there's no word of later viewings if one viewing accounts for stopping too soon" {
   expect comment(700, [0, 2], each(0, 2), 2)
     .ends_with("it would add $120 on average, for a $40 fee.")
-}
-
-fn line_for(families: Size, coached: Size, loss: Size = 0) -> Text {
-  (player, rival) = (Ledger { loss, score: -1135 }, Ledger { score: 6010 })
-  result_line(Summary { seed: 4821, families, coached, player, expert: rival })
-}
-
-test "a result has a rank only with all six families housed" {
-  expect line_for(5, 0) == "Seed 4821, 5 of 6 families: me -$1,135, the expert $6,010."
-  expect line_for(6, 0)
-    == "Seed 4821, 6 of 6 families: me -$1,135, the expert $6,010. My rank: the expert's equal."
-}
-
-test "a coached result says so, with or without a rank" {
-  expect line_for(1, 1)
-    == "Seed 4821, 1 of 6 families: me -$1,135, the expert $6,010. With coaching for 1 of 1 family."
-  expect line_for(2, 1)
-    == "Seed 4821, 2 of 6 families: me -$1,135, the expert $6,010. With coaching for 1 of 2 families."
-  expect line_for(6, 2, loss: 1201)
-    == "Seed 4821, 6 of 6 families: me -$1,135, the expert $6,010. My rank, with coaching for 2 of 6 families: tourist."
 }

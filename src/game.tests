@@ -1,7 +1,7 @@
-import ./commentary
 import ./keystrokes { quick_family }
 import ./listing { Grade, Listing }
 import ./player { Player }
+import ./result_line
 
 // Views the first few houses and books the first. Returns the score, worked out by hand.
 fn Game.house_family(edit self, viewings: Size) -> Int {
@@ -157,7 +157,7 @@ test "a season is ranked by its loss for each family, whatever the luck" {
   var player = after_season(loss, each(-2000, 0, 2000))
   screen = player.press("")
   expect screen.contains("{judgment} judgment,") and screen.contains("judgment alone: {rank}.")
-  expect commentary.result_line(player.state.results()[0]).ends_with(" My rank: {rank}.")
+  expect result_line.of(player.state.results()[0]).ends_with(" My rank: {rank}.")
 }
 
 test "a season's luck is ordinary within $50 a family, and no further" {

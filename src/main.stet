@@ -6,8 +6,8 @@ import io
 import screen_io { ScreenIo }
 import terminal
 import extra/term_ui as ui
-import ./commentary
 import ./game { Game, Summary }
+import ./result_line
 import ./view
 
 // Find each family a vacation rental, and know when to stop looking.
@@ -53,7 +53,7 @@ fn run_on_screen(edit state: Game) -> ui.Ending {
 // fail, and isn't buffered, since a program that loses buffered output exits with 101.
 fn print_results(seasons: [Summary]) {
   for season in seasons {
-    io.write_stdout("{commentary.result_line(season)}\n") catch e {
+    io.write_stdout("{result_line.of(season)}\n") catch e {
       Log.line("one-more-viewing: can't print the results: {e}")
       return
     }

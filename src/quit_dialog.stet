@@ -1,8 +1,8 @@
 // What q does: it asks first if there's a season to lose.
 import extra/term_ui as ui
-import ./commentary
 import ./game { Game }
 import ./look { strong }
+import ./season_words
 
 // The largest seed has twenty digits, and its line has to fit whole.
 const width = 72
@@ -23,7 +23,7 @@ pub fn ask_or_quit(edit state: Game) {
 pub fn show(seed: u64, edit is_open: Bool) {
   ui.dialog("quit", "Quit", width: :fixed(width), gap: 1, () => {
     ui.label("Quit this season? It isn't saved.", style: strong)
-    ui.label(commentary.how_to_replay(seed))
+    ui.label(season_words.how_to_replay(seed))
     if ui.is_pressed(:char('y'), help: "quit") { ui.quit() }
     if ui.is_pressed(:escape, help: "go back") { is_open = false }
     _ = ui.is_pressed(:char('z'), mods: :ctrl)  // Left alone, it would suspend the game.

@@ -1,19 +1,14 @@
 // The screen that sums up a season.
 import extra/term_ui as ui
-import ./commentary
 import ./game { Game, Summary }
 import ./look { accent, muted, strong }
 import ./review_screen { ledger_heading, ledger_line }
+import ./season_words
 
 pub fn show(state: Game) {
-  Summary { seed, families, coached, player, expert } = state.summary()
-  loss = commentary.per_family(player.loss, families)
-  ui.column(padding: (2, 1), () => {
-    ui.label(
-      commentary.verdict(loss, commentary.per_family(player.luck(), families)),
-      style: accent,
-    )
-  })
+  season = state.summary()
+  Summary { seed, player, expert, .. } = season
+  ui.column(padding: (2, 1), () => ui.label(season_words.verdict(season), style: accent))
 
   ledger_heading()
   for placement in state.past {
@@ -26,12 +21,12 @@ pub fn show(state: Game) {
 
   ui.column(gap: 1, padding: (2, 1), () => {
     ui.column(() => {
-      ui.text(commentary.comparison(player, expert))
-      if commentary.what_to_work_on(player) is some(lesson) { ui.label(lesson, style: strong) }
+      ui.text(season_words.comparison(player, expert))
+      if season_words.what_to_work_on(player) is some(lesson) { ui.label(lesson, style: strong) }
     })
 
-    ui.label(commentary.rank_line(loss, coached, families), style: accent)
-    ui.label(commentary.how_to_replay(seed), style: muted)
+    ui.label(season_words.rank_line(season), style: accent)
+    ui.label(season_words.how_to_replay(seed), style: muted)
   })
 
   ui.spacer()

@@ -36,7 +36,7 @@ test "the title bar and the last screen add up the debriefs of a season" {
   expect lines[4] == "Par Choosing Stopping Luck Score" and lines[5..11] == rows
   expect lines[12] == "You {ledger_words(total(mine))}"
   expect lines[13] == "The expert {ledger_words(total(theirs))}"
-  expect words_of(screen).contains(commentary.comparison(total(mine), total(theirs)))
+  expect words_of(screen).contains(season_words.comparison(total(mine), total(theirs)))
 }
 
 test "a season of booking the first house says to work on stopping" {

@@ -9,6 +9,7 @@ import ./keystrokes {
 }
 import ./listing { Odds }
 import ./player { Player, words_of }
+import ./result_line
 import ./search { Search }
 import ./shortlist { Filter, Shortlist }
 
@@ -248,7 +249,7 @@ test "whatever is pressed or clicked, each season's line has its seed and its la
       latest = ["Seed {seed + earlier.size}, {families} of 6 families: {scores}"]
     }
 
-    lines = player.state.results().map(season => commentary.result_line(season))
+    lines = player.state.results().map(season => result_line.of(season))
     expect lines.map(line => "{line.cut('.').0}.") == earlier + latest
   }
 }
@@ -402,7 +403,7 @@ test "a family that I'm still searching for doesn't mark the title bar" {
   var player = Player.new(11)
   expect player.title("{quick_family}t").ends_with(" You $430  Expert $1,305")
   expect player.title("vb\r").ends_with(" Coached $625  Expert $2,615")
-  expect player.state.results().map(season => commentary.result_line(season))
+  expect player.state.results().map(season => result_line.of(season))
     == ["Seed 11, 2 of 6 families: me $625, the expert $2,615. With coaching for 1 of 2 families."]
 }
 
@@ -425,7 +426,7 @@ test "on every screen, the total is marked exactly if it has a coached family, a
       for keys in ["v", "b", "\r", "?", " ", "q", escape, "n", "?", " "] {
         if is_helped and keys == "\r" { is_coached = true }
         expect player.title(keys).contains(if is_coached { " Coached " } else { " You " })
-        line = player.state.results().get(season).map(each => commentary.result_line(each))
+        line = player.state.results().get(season).map(each => result_line.of(each))
         expect (line else "").contains("coaching") == is_coached
       }
     }
