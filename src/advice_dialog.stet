@@ -1,7 +1,7 @@
 // The coach's advice, which a opens over the search screen.
 import extra/term_ui as ui
 import ./coach { Advice }
-import ./commentary
+import ./coach_words
 import ./look { strong }
 import ./round { Round }
 
@@ -13,7 +13,7 @@ const width = 76
 pub fn show(edit state: Round, advice: Advice) -> Bool {
   var wants_to_quit = false
   ui.dialog("advice", "The coach's advice", width: :fixed(width), gap: 1, () => {
-    for lines in commentary.advice_paragraphs(state.search.known, advice) {
+    for lines in coach_words.advice_paragraphs(state.search.known, advice) {
       ui.column(
         () => for at, line in lines {
           ui.text(line, style: if at == 0 { strong } else { look.plain })

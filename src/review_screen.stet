@@ -1,11 +1,11 @@
 // The screen that sets the player's search beside the expert's.
 import extra/term_ui as ui
 import extra/tui { Style }
-import ./commentary
+import ./debrief_words
 import ./family { Family }
-import ./round { Debrief, DebriefRows }
 import ./look { accent, bad, good, grade_style, money, muted, plain, signed_money, strong }
 import ./review { Ledger, Review, Step }
+import ./round { Debrief, DebriefRows }
 
 const step_columns = [
   ui.TableColumn { title: "House" },
@@ -17,7 +17,7 @@ const step_columns = [
 pub fn show(guests: Family, debrief: Debrief, is_coached: Bool, edit rows: DebriefRows) {
   ledger = debrief.player.ledger
   ui.row(padding: (1, 0), () => {
-    ui.label(commentary.verdict(ledger.loss, ledger.luck()), style: accent, width: :fill)
+    ui.label(debrief_words.verdict(ledger.loss, ledger.luck()), style: accent, width: :fill)
     ui.label("The {guests.name} have their keys.")
   })
 
@@ -39,9 +39,9 @@ pub fn show(guests: Family, debrief: Debrief, is_coached: Bool, edit rows: Debri
     padding: (2, 0),
     () => ui.text(
       if rows.is_on_expert {
-        commentary.explain(debrief.expert, rows.expert)
+        debrief_words.explain(debrief.expert, rows.expert)
       } else {
-        commentary.explain(debrief.player, rows.player)
+        debrief_words.explain(debrief.player, rows.player)
       }
     ),
   )

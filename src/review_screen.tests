@@ -44,7 +44,7 @@ test "the debrief shows both searches move by move, and each one's par, judgment
   expect lines[0].ends_with(
     "You {dollars(mine.ledger.score)} Expert {dollars(theirs.ledger.score)}"
   )
-  expect lines[1].starts_with(commentary.verdict(mine.ledger.loss, mine.ledger.luck()))
+  expect lines[1].starts_with(debrief_words.verdict(mine.ledger.loss, mine.ledger.luck()))
   expect lines[2..4]
     == ["Your search The expert's search", "House Fee Found Move House Fee Found Move"]
   expect shown_rows(screen, 0) == expected_rows(mine)
@@ -122,7 +122,8 @@ test "the explanation of an early booking of the worst house can be read whole" 
   var player = Player.new(u64(each(1..=40)))
   screen = player.press("v{down}".repeat(each(2, 6)) + "b{down.repeat(5)}\r")
   reviewed = player.state.round.debrief?.player else panic("there's no debrief")
-  expect words_of(player.press(end)).contains(commentary.explain(reviewed, reviewed.steps.size - 1))
+  expect words_of(player.press(end))
+    .contains(debrief_words.explain(reviewed, reviewed.steps.size - 1))
   expect not screen.contains("…")
 }
 
@@ -199,7 +200,7 @@ test "each new debrief opens on my worst move, wherever I left the last one" {
   worst = mine.steps.find_max_by(step => step.loss) else panic("a booking is a step")
   expect player.session.focused_name() == "player"
   expect words_of(player.selected_row()) == expected_rows(mine)[worst]
-  expect words_of(player.press("")).contains(commentary.explain(mine, worst))
+  expect words_of(player.press("")).contains(debrief_words.explain(mine, worst))
 }
 
 test "keys that arrive together leave me in the same place as they do slowly" (seed: u64) {

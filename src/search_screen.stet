@@ -2,15 +2,15 @@
 import extra/term_ui as ui
 import extra/tui { Run, Style }
 import ./advice_dialog
-import ./commentary
+import ./coach_words
 import ./family { Family }
 import ./filter_bar
-import ./round { Round }
 import ./house { Feature }
 import ./house_panel
 import ./knowledge { Knowledge }
 import ./listing { Grade, Listing }
 import ./look { accent, grade_style, money, muted, strong }
+import ./round { Round }
 
 type Column = house | sleeps | features | fee | poor | fair | great
 
@@ -43,7 +43,7 @@ pub fn show(edit state: Round) -> Bool {
   }
 
   if state.tip is some(tip) {
-    ui.label(commentary.tip_line(state.search.known, tip), style: accent)
+    ui.label(coach_words.tip_line(state.search.known, tip), style: accent)
   }
 
   ui.label(standing(state.search.known), style: strong)

@@ -1,5 +1,5 @@
 // Puts a season's result into words.
-import ./commentary
+import ./debrief_words
 import ./game { Summary }
 import ./look { money }
 import ./rating { per_family }
@@ -7,7 +7,7 @@ import ./review { Ledger }
 
 pub fn verdict(season: Summary) -> Text {
   Summary { families, player, .. } = season
-  commentary.verdict(per_family(player.loss, families), per_family(player.luck(), families))
+  debrief_words.verdict(per_family(player.loss, families), per_family(player.luck(), families))
 }
 
 // Splits the gap between the two scores into judgment and luck.

@@ -1,12 +1,12 @@
 test "a lucky win isn't called good judgment, nor an unlucky loss bad" {
   rival = Ledger { par: 1000, score: 900 }
   lucky = Ledger { par: 1000, loss: 250, score: 1300 }
-  expect commentary.verdict(lucky.loss, lucky.luck()) == "Poor judgment, good luck."
+  expect debrief_words.verdict(lucky.loss, lucky.luck()) == "Poor judgment, good luck."
   expect comparison(lucky, rival)
     == "You beat the expert by $400. Your mistakes cost $250, and luck favored you by $650."
 
   unlucky = Ledger { par: 1000, loss: 10, score: 500 }
-  expect commentary.verdict(unlucky.loss, unlucky.luck()) == "Good judgment, bad luck."
+  expect debrief_words.verdict(unlucky.loss, unlucky.luck()) == "Good judgment, bad luck."
   expect comparison(unlucky, rival)
     == "The expert beat you by $400. Your mistakes cost $10, and luck favored the expert by $390."
   expect comparison(rival, rival)

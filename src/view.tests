@@ -1,7 +1,7 @@
 // These tests play the game by its keys, with no terminal.
 import random
 import extra/tui
-import ./commentary
+import ./debrief_words
 import ./expert
 import ./house { Feature }
 import ./keystrokes {
@@ -172,8 +172,8 @@ test "the highlighted move is explained in full, in either search" {
   debrief = player.state.round.debrief else panic("there's no debrief")
   row = player.state.round.debrief_rows.player
   expect debrief.player.steps.all(step => step.loss <= debrief.player.steps[row].loss)
-  expect words_of(screen).contains(commentary.explain(debrief.player, row))
-  expect words_of(player.press("{right}{down}")).contains(commentary.explain(debrief.expert, 1))
+  expect words_of(screen).contains(debrief_words.explain(debrief.player, row))
+  expect words_of(player.press("{right}{down}")).contains(debrief_words.explain(debrief.expert, 1))
 }
 
 test "a season can be played to its end, and another begun" {
@@ -275,7 +275,7 @@ test "a search of every house can be reviewed, with nothing cut off" {
   expect debrief.player.steps.size == 41
   for step in 0..41 {
     screen = player.press("")
-    expect words_of(screen).contains(commentary.explain(debrief.player, step))
+    expect words_of(screen).contains(debrief_words.explain(debrief.player, step))
     expect not screen.contains("…")
     _ = player.press(down)
   }
