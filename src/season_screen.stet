@@ -1,8 +1,8 @@
 // The screen that sums up a season.
 import extra/term_ui as ui
 import ./game { Game, Summary }
+import ./ledger_table
 import ./look { accent, muted, strong }
-import ./review_screen { ledger_heading, ledger_line }
 import ./season_words
 
 pub fn show(state: Game) {
@@ -10,14 +10,14 @@ pub fn show(state: Game) {
   Summary { seed, player, expert, .. } = season
   ui.column(padding: (2, 1), () => ui.label(season_words.verdict(season), style: accent))
 
-  ledger_heading()
+  ledger_table.heading()
   for placement in state.past {
-    ledger_line("The {placement.family_name}", placement.player, placement.is_coached)
+    ledger_table.line("The {placement.family_name}", placement.player, placement.is_coached)
   }
 
   ui.separator()
-  ledger_line("You", player)
-  ledger_line("The expert", expert)
+  ledger_table.line("You", player)
+  ledger_table.line("The expert", expert)
 
   ui.column(gap: 1, padding: (2, 1), () => {
     ui.column(() => {

@@ -1,10 +1,10 @@
 // Chooses the screen to show, and handles the keys that lead from one to another.
 import extra/term_ui as ui
+import ./debrief_screen
 import ./game { Game }
 import ./help_screen
 import ./look { money }
 import ./quit_dialog
-import ./review_screen
 import ./search_screen
 import ./season_screen
 
@@ -59,7 +59,7 @@ fn current_screen(edit state: Game) {
     season_screen.show(state)
     if ui.is_pressed(:char('p'), help: "play another season") { state.play_again() }
   } else if state.round.debrief is some(debrief) {
-    review_screen.show(
+    debrief_screen.show(
       state.round.guests,
       debrief,
       state.round.is_coached,
