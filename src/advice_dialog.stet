@@ -2,18 +2,17 @@
 import extra/term_ui as ui
 import ./coach { Advice }
 import ./coach_words
+import ./game { Game }
 import ./look { strong }
-import ./round { Round }
+import ./quit_dialog
 
 // Wide enough that no sentence is broken.
 const width = 76
 
-// Returns true if q was pressed. The screen has to stay drawn behind this, or its table would
-// forget its scrolling.
-pub fn show(edit state: Round, advice: Advice) -> Bool {
-  var wants_to_quit = false
+// The screen has to stay drawn behind this, or its table would forget its scrolling.
+pub fn show(edit state: Game, advice: Advice) {
   ui.dialog("advice", "The coach's advice", width: :fixed(width), gap: 1, () => {
-    for lines in coach_words.advice_paragraphs(state.search.known, advice) {
+    for lines in coach_words.advice_paragraphs(state.round.search.known, advice) {
       ui.column(
         () => for at, line in lines {
           ui.text(line, style: if at == 0 { strong } else { look.plain })
@@ -21,11 +20,9 @@ pub fn show(edit state: Round, advice: Advice) -> Bool {
       )
     }
 
-    if ui.is_pressed(:escape, help: "go back") { state.close_advice() }
-    wants_to_quit = ui.is_pressed(:char('q'), help: "quit")
+    if ui.is_pressed(:escape, help: "go back") { state.round.close_advice() }
+    quit_dialog.handle_q(edit state)
     _ = ui.is_pressed(:char('z'), mods: :ctrl)  // Left alone, it would suspend the game.
     ui.key_help()
   })
-
-  wants_to_quit
 }

@@ -7,8 +7,12 @@ import ./season_words
 // The largest seed has twenty digits, and its line has to fit whole.
 const width = 72
 
-// Answers a press of q.
-pub fn ask_or_quit(edit state: Game) {
+// Listens for q. A dialog keeps every key from the screen behind it, so it has to call this itself.
+pub fn handle_q(edit state: Game) {
+  if ui.is_pressed(:char('q'), help: "quit") { ask_or_quit(edit state) }
+}
+
+fn ask_or_quit(edit state: Game) {
   // **No slip.** It quits only if no season is under way. Otherwise it asks.
   claim if (old state).is_under_way() {
     ui.quit never called and state.asks_to_quit

@@ -1,7 +1,6 @@
 // The screen on which the player searches the catalog.
 import extra/term_ui as ui
 import extra/tui { Run, Style }
-import ./advice_dialog
 import ./coach_words
 import ./family { Family }
 import ./filter_bar
@@ -26,36 +25,32 @@ fn heading(column: Column, house_count: Str) -> ui.TableColumn {
   }
 }
 
-// Returns true if q was pressed in a dialog, which keeps every key from the caller.
-pub fn show(edit state: Round) -> Bool {
-  introduce(state.guests, state.is_coached)
-  if filter_bar.show(edit state.shortlist, state.guests) { state.selected = none }
-  shown = state.shortlist.houses(state.guests, state.search.known)
+pub fn show(edit round: Round) {
+  introduce(round.guests, round.is_coached)
+  if filter_bar.show(edit round.shortlist, round.guests) { round.selected = none }
+  shown = round.shortlist.houses(round.guests, round.search.known)
   if shown.is_empty() {
     ui.separator()
     ui.label("No house passes all of those filters.", align: :center)
     ui.spacer()
   } else {
-    house = house_table(state.search.known, shown, state.selected)
-    state.selected = house
-    house_panel.show(state.guests, state.search.known, house)
-    if ui.is_pressed(:char('v'), help: "view") or ui.is_pressed(:enter) { state.view(house) }
+    house = house_table(round.search.known, shown, round.selected)
+    round.selected = house
+    house_panel.show(round.guests, round.search.known, house)
+    if ui.is_pressed(:char('v'), help: "view") or ui.is_pressed(:enter) { round.view(house) }
   }
 
-  if state.tip is some(tip) {
-    ui.label(coach_words.tip_line(state.search.known, tip), style: accent)
+  if round.tip is some(tip) {
+    ui.label(coach_words.tip_line(round.search.known, tip), style: accent)
   }
 
-  ui.label(standing(state.search.known), style: strong)
-  if not state.search.known.viewings.is_empty() and ui.is_pressed(:char('b'), help: "book") {
-    state.booking_row = 0
+  ui.label(standing(round.search.known), style: strong)
+  if not round.search.known.viewings.is_empty() and ui.is_pressed(:char('b'), help: "book") {
+    round.booking_row = 0
   }
 
-  if ui.is_pressed(:char('t'), help: "tip") { state.ask_for_tip() }
-  if ui.is_pressed(:char('a'), help: "advice") { state.ask_for_advice() }
-
-  if state.advice is some(advice) { return advice_dialog.show(edit state, advice) }
-  state.booking_row is some(row) and booking_dialog(edit state, row)
+  if ui.is_pressed(:char('t'), help: "tip") { round.ask_for_tip() }
+  if ui.is_pressed(:char('a'), help: "advice") { round.ask_for_advice() }
 }
 
 fn introduce(guests: Family, is_coached: Bool) {
@@ -132,28 +127,4 @@ fn standing(known: Knowledge) -> Text {
   value = known.value_of(best)
   name = known.listings[best.house].house.name
   "★ {name} {money(value)} - fees {money(known.fees())} = {money(value - known.fees())} if you stop now"
-}
-
-// Lists the houses that were viewed, with the best first. Returns true if q was pressed.
-fn booking_dialog(edit state: Round, row: Size) -> Bool {
-  known = copy state.search.known
-  choices = known.viewings.sorted_by(viewing => -known.value_of(viewing))
-  var wants_to_quit = false
-  ui.dialog("book", "Book which house?", width: :fixed(56), gap: 1, () => {
-    chosen = ui.list("choices", choices.size, row, height: :at_most(10), at => {
-      name = known.listings[choices[at].house].house.name
-      value = known.value_of(choices[at])
-      score = money(value - known.fees())
-      ui.label("{name.pad_end(20)} worth {money(value).pad_start(6)}   scores {score.pad_start(7)}")
-    })
-
-    state.booking_row = chosen
-
-    if ui.is_pressed(:enter, help: "book it") { state.book(choices[chosen].house) }
-    if ui.is_pressed(:escape, help: "one more viewing") { state.booking_row = none }
-    wants_to_quit = ui.is_pressed(:char('q'), help: "quit")
-    ui.key_help()
-  })
-
-  wants_to_quit
 }

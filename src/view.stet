@@ -1,5 +1,7 @@
 // Chooses the screen to show, and handles the keys that lead from one to another.
 import extra/term_ui as ui
+import ./advice_dialog
+import ./booking_dialog
 import ./debrief_screen
 import ./game { Game }
 import ./help_screen
@@ -33,7 +35,7 @@ pub fn show(edit state: Game) {
         current_screen(edit state)
       })
 
-      if ui.is_pressed(:char('q'), help: "quit") { quit_dialog.ask_or_quit(edit state) }
+      quit_dialog.handle_q(edit state)
       if state.asks_to_quit { quit_dialog.show(state.seed, edit state.asks_to_quit) }
     }
 
@@ -68,8 +70,12 @@ fn current_screen(edit state: Game) {
     next = if state.is_last_round() { "end the season" } else { "next family" }
     if ui.is_pressed(:char('n'), help: next) { state.advance() }
   } else {
-    wants_to_quit = search_screen.show(edit state.round)
-    if wants_to_quit { quit_dialog.ask_or_quit(edit state) }
+    search_screen.show(edit state.round)
+    if state.round.advice is some(advice) {
+      advice_dialog.show(edit state, advice)
+    } else if state.round.booking_row is some(row) {
+      booking_dialog.show(edit state, row)
+    }
   }
 
   if ui.is_pressed(:char('?'), help: "help") { state.shows_help = true }
