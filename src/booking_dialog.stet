@@ -16,10 +16,10 @@ pub fn show(edit state: Game, row: Size) {
       ui.label("{name.pad_end(20)} worth {money(value).pad_start(6)}   scores {score.pad_start(7)}")
     })
 
-    state.round.booking_row = chosen
+    state.round.screen.booking_row = chosen
 
     if ui.is_pressed(:enter, help: "book it") { state.round.book(choices[chosen].house) }
-    if ui.is_pressed(:escape, help: "one more viewing") { state.round.booking_row = none }
+    if ui.is_pressed(:escape, help: "one more viewing") { state.round.screen.booking_row = none }
     quit_dialog.handle_q(edit state)
     ui.key_help()
   })

@@ -79,7 +79,7 @@ test "with every house viewed, a tip changes no highlight or filter, but is stil
   before = copy player.state.round
   screen = player.press("t")
   expect screen.contains("Nothing is left to view.") and screen.contains("coached")
-  expect player.state.round.selected == before.selected
+  expect player.state.round.screen.selected == before.screen.selected
   expect player.state.round.shortlist == before.shortlist
 }
 

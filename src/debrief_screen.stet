@@ -2,10 +2,11 @@
 import extra/term_ui as ui
 import ./debrief_words
 import ./family { Family }
-import ./look { accent, bad, good, grade_style, money, plain, strong }
 import ./ledger_table
+import ./look { accent, bad, good, grade_style, money, plain, strong }
 import ./review { Review, Step }
-import ./round { Debrief, DebriefRows }
+import ./round { Debrief }
+import ./screen_state { DebriefRows }
 
 type Column = house | fee | found | move
 

@@ -1,9 +1,11 @@
-// A season of arriving families. This module knows nothing about the screen or the keys.
+// A season of arriving families. This module draws nothing and reads no keys. The screens' own
+// state is in `Game.screen`, and the other fields belong to the rules.
 import random
 import ./catalog { Week }
 import ./family
 import ./review { Ledger }
 import ./round { Round }
+import ./screen_state { GameScreen }
 
 // One family arrives in each.
 pub const weeks: List<Week> = [:quiet, :usual, :peak, :peak, :usual, :quiet]
@@ -33,8 +35,7 @@ pub type Game {
   pub round: Round,
   // The seasons before this one in which a family was housed, oldest first.
   earlier: List<Summary> = [],
-  pub shows_help: Bool = false,
-  pub asks_to_quit: Bool = false,
+  pub screen: GameScreen = GameScreen {},
 }
 
 pub fn Game.new(seed: u64) -> Game {

@@ -63,7 +63,7 @@ fn print_results(seasons: [Summary]) {
 fn main() -> u8 {
   options = cli.read<Options>("one-more-viewing") catch e { return cli.report(e) }
   var state = Game.new(options.seed else u64(Random.below(fresh_seeds)))
-  state.shows_help = true
+  state.screen.shows_help = true
   ending = run_on_screen(edit state) catch e {
     return match e {
       RedirectedInput(_) => io.report(1, "one-more-viewing: {e}")

@@ -15,12 +15,12 @@ pub fn handle_q(edit state: Game) {
 fn ask_or_quit(edit state: Game) {
   // **No slip.** It quits only if no season is under way. Otherwise it asks.
   claim if (old state).is_under_way() {
-    ui.quit never called and state.asks_to_quit
+    ui.quit never called and state.screen.asks_to_quit
   } else {
     ui.quit called
   }
 
-  if state.is_under_way() { state.asks_to_quit = true } else { ui.quit() }
+  if state.is_under_way() { state.screen.asks_to_quit = true } else { ui.quit() }
 }
 
 // The screen has to stay drawn behind this, or its lists would forget their focus and scrolling.

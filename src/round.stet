@@ -1,35 +1,31 @@
-// One family's search, and its debrief. This module knows nothing about the screen or the keys.
+// One family's search, and its debrief. This module draws nothing and reads no keys. The screens'
+// own state is in `Round.screen`, and the other fields belong to the rules.
 import random { Rng }
 import ./catalog { Week }
 import ./coach { Advice, Tip }
 import ./expert
 import ./family { Family }
 import ./review { Review }
+import ./screen_state { DebriefRows, RoundScreen }
 import ./search { Search }
 import ./shortlist { Shortlist }
 
 // Both searches of one catalog.
 pub data Debrief { player: Review, expert: Review }
 
-// The step that's highlighted in each, and which of the two is explained.
-pub data DebriefRows { player: Size = 0, expert: Size = 0, is_on_expert: Bool = false }
-
 pub type Round {
   pub readonly guests: Family,
   pub readonly week: Week,
   pub readonly search: Search,
   pub shortlist: Shortlist = Shortlist.new(),
-  // The highlighted house, by its position in the catalog, or none for the top of the shortlist.
-  pub selected: Size? = none,
-  // The highlighted row of the list of houses to book, if that's open.
-  pub booking_row: Size? = none,
   pub readonly is_coached: Bool = false,
   // The coach's tip, until the next viewing or booking.
   pub readonly tip: Tip? = none,
   // The coach's advice, while that's open.
   pub readonly advice: Advice? = none,
   pub readonly debrief: Debrief? = none,
-  pub debrief_rows: DebriefRows = DebriefRows {},
+  // A tip and a booking move its highlights, and the advice prices the highlighted house.
+  pub screen: RoundScreen = RoundScreen {},
 }
   // **Nothing unpaid.** The expert's search is there once a house is booked, and not before.
   claim (@debrief is none) == (@search.booked is none)
@@ -54,7 +50,7 @@ pub fn Round.new(guests: Family, week: Week, edit rng: Rng) -> Round {
   // It starts with nothing seen, and with no filter or highlight that could hint at a house.
   claim result.search.known.viewings.is_empty() and result.search.booked is none
   claim identical(result, Round { guests, week, search: result.search })
-  claim result.shortlist.filters.is_empty() and result.selected is none
+  claim result.shortlist.filters.is_empty() and result.screen.selected is none
   claim not result.is_coached
 
   // Its catalog is one for this week and this family.
@@ -92,9 +88,11 @@ pub fn Round.ask_for_tip(edit self) {
   claim @search == old @search and @is_coached
   claim @shortlist.order == old @shortlist.order
   claim if expert.next_in_line(@search.known) is some(house) {
-    @tip == :look_at(house) and @selected == house
+    @tip == :look_at(house) and @screen.selected == house
   } else {
-    @tip == :nothing_left and @selected == old @selected and identical(@shortlist, old @shortlist)
+    @tip == :nothing_left
+      and @screen.selected == old @screen.selected
+      and identical(@shortlist, old @shortlist)
   }
 
   tip = coach.tip(@search.known)
@@ -102,16 +100,16 @@ pub fn Round.ask_for_tip(edit self) {
   @tip = tip
   :look_at(house) = tip else return
   if not @shortlist.houses(@guests, @search.known).has(house) { @shortlist.clear() }
-  @selected = house
+  @screen.selected = house
 }
 
 pub fn Round.ask_for_advice(edit self) {
   // It's worked out from the listings and the viewings so far, and changes nothing but the mark.
-  claim @advice == coach.advice(@search.known, @selected)
+  claim @advice == coach.advice(@search.known, @screen.selected)
   claim identical(self, Round { ..old self, is_coached: true, advice: @advice })
 
   @is_coached = true
-  @advice = coach.advice(@search.known, @selected)
+  @advice = coach.advice(@search.known, @screen.selected)
 }
 
 pub fn Round.close_advice(edit self) {
@@ -137,10 +135,10 @@ pub fn Round.book(edit self, house: Size) {
   }
 
   @search.book(house)
-  @booking_row = none
+  @screen.booking_row = none
   player = Review.of(@search) else return
   @tip = none
-  @debrief_rows = DebriefRows {
+  @screen.debrief_rows = DebriefRows {
     player: player.steps.find_min_by(step => -step.loss) else panic("a booking is a step"),
   }
 

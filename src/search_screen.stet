@@ -27,15 +27,15 @@ fn heading(column: Column, house_count: Str) -> ui.TableColumn {
 
 pub fn show(edit round: Round) {
   introduce(round.guests, round.is_coached)
-  if filter_bar.show(edit round.shortlist, round.guests) { round.selected = none }
+  if filter_bar.show(edit round.shortlist, round.guests) { round.screen.selected = none }
   shown = round.shortlist.houses(round.guests, round.search.known)
   if shown.is_empty() {
     ui.separator()
     ui.label("No house passes all of those filters.", align: :center)
     ui.spacer()
   } else {
-    house = house_table(round.search.known, shown, round.selected)
-    round.selected = house
+    house = house_table(round.search.known, shown, round.screen.selected)
+    round.screen.selected = house
     house_panel.show(round.guests, round.search.known, house)
     if ui.is_pressed(:char('v'), help: "view") or ui.is_pressed(:enter) { round.view(house) }
   }
@@ -46,7 +46,7 @@ pub fn show(edit round: Round) {
 
   ui.label(standing(round.search.known), style: strong)
   if not round.search.known.viewings.is_empty() and ui.is_pressed(:char('b'), help: "book") {
-    round.booking_row = 0
+    round.screen.booking_row = 0
   }
 
   if ui.is_pressed(:char('t'), help: "tip") { round.ask_for_tip() }

@@ -36,7 +36,7 @@ pub fn show(edit state: Game) {
       })
 
       quit_dialog.handle_q(edit state)
-      if state.asks_to_quit { quit_dialog.show(state.seed, edit state.asks_to_quit) }
+      if state.screen.asks_to_quit { quit_dialog.show(state.seed, edit state.screen.asks_to_quit) }
     }
 
     ui.key_help()
@@ -46,12 +46,12 @@ pub fn show(edit state: Game) {
 // Each screen is left by a different key, so that pressing one twice can't skip a screen or pay for
 // a viewing.
 fn current_screen(edit state: Game) {
-  if state.shows_help {
+  if state.screen.shows_help {
     help_screen.show()
     if ui.is_pressed(:char(' '), help: "play")
         or ui.is_pressed(:escape)
         or ui.is_pressed(:char('?')) {
-      state.shows_help = false
+      state.screen.shows_help = false
     }
 
     return
@@ -65,7 +65,7 @@ fn current_screen(edit state: Game) {
       state.round.guests,
       debrief,
       state.round.is_coached,
-      edit state.round.debrief_rows,
+      edit state.round.screen.debrief_rows,
     )
     next = if state.is_last_round() { "end the season" } else { "next family" }
     if ui.is_pressed(:char('n'), help: next) { state.advance() }
@@ -73,12 +73,12 @@ fn current_screen(edit state: Game) {
     search_screen.show(edit state.round)
     if state.round.advice is some(advice) {
       advice_dialog.show(edit state, advice)
-    } else if state.round.booking_row is some(row) {
+    } else if state.round.screen.booking_row is some(row) {
       booking_dialog.show(edit state, row)
     }
   }
 
-  if ui.is_pressed(:char('?'), help: "help") { state.shows_help = true }
+  if ui.is_pressed(:char('?'), help: "help") { state.screen.shows_help = true }
 }
 
 fn title_bar(state: Game) {

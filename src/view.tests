@@ -170,7 +170,7 @@ test "the highlighted move is explained in full, in either search" {
   var player = Player.new(each(1, 2, 3))
   screen = player.press("v{down}v{down}vb\r")
   debrief = player.state.round.debrief else panic("there's no debrief")
-  row = player.state.round.debrief_rows.player
+  row = player.state.round.screen.debrief_rows.player
   expect debrief.player.steps.all(step => step.loss <= debrief.player.steps[row].loss)
   expect words_of(screen).contains(debrief_words.explain(debrief.player, row))
   expect words_of(player.press("{right}{down}")).contains(debrief_words.explain(debrief.expert, 1))
