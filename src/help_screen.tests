@@ -10,8 +10,9 @@ test "every word of the help can be read in any window that's large enough" {
   expect lines_of(screen).last() == "space play q quit"
 }
 
-test "the search screen lists all of its keys, with the coach's" {
+test "the help fits the screen, and no key pays for a viewing behind it" {
   var player = Player.new(1)
-  expect lines_of(player.press("tvt"))[23]
-    == "f fit needs c clear o order v view b book t tip a advice ? help q quit"
+  screen = player.press("?v\r")
+  expect screen.contains("change the order") and not screen.contains("…")
+  expect player.press(" ").contains("Nothing viewed yet")
 }

@@ -130,3 +130,10 @@ pub fn ledger_words(ledger: Ledger) -> Text {
   judgment = "{dollars(stopping - ledger.loss)} {dollars(-stopping)}"
   "{dollars(ledger.par)} {judgment} {plus}{dollars(luck)} {dollars(ledger.score)}"
 }
+
+// Returns the value that the player's nth viewing found, counting from 0.
+pub fn Player.found(self, nth: Size) -> Int {
+  @state.round.search.known.value_of(@state.round.search.known.viewings[nth])
+}
+
+pub fn Player.fee(self, house: Size) -> Int { @state.round.search.known.listings[house].fee }

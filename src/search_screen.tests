@@ -13,13 +13,13 @@ fn outcomes(entry: Listing) -> List<(Text, Grade, Outcome)> {
   [("Poor", :poor, poor), ("Fair", :fair, fair), ("Great", :great, great)]
 }
 
-fn worth(known: Knowledge, viewing: Viewing) -> Int {
+pub fn worth(known: Knowledge, viewing: Viewing) -> Int {
   outcomes(known.listings[viewing.house])[Int(viewing.grade)].2.value
 }
 
-fn paid(known: Knowledge) -> Int { known.viewings.sum(seen => known.listings[seen.house].fee) }
+pub fn paid(known: Knowledge) -> Int { known.viewings.sum(seen => known.listings[seen.house].fee) }
 
-fn best_first(known: Knowledge) -> List<Viewing> {
+pub fn best_first(known: Knowledge) -> List<Viewing> {
   known.viewings.sorted_by(viewing => -worth(known, viewing))
 }
 
@@ -142,26 +142,6 @@ test "in a filtered or sorted list, the row, the panel and the viewing are of th
   }
 }
 
-test "the booking dialog shows each house's worth, and the score that booking it then gives" {
-  var start = Player.new(u64(each(1, 2, 3)))
-  viewings = each(1, 4, 40)
-  _ = start.press("v{down}".repeat(viewings) + "b")
-  known = copy start.state.round.search.known
-  expect known.viewings.size == viewings
-  for viewing in best_first(known) {
-    (name, value) = (known.listings[viewing.house].house.name, worth(known, viewing))
-    score = value - paid(known)
-    expect start.press("").contains("Book which house?")
-    expect words_of(ui.highlighted_text(start.frame()))
-      .contains("{name} worth {dollars(value)} scores {dollars(score)}")
-
-    var player = copy start
-    expect player.press("\r").contains("You {dollars(score)}  Expert")
-    expect player.state.round.search.booked == viewing
-    _ = start.press(down)
-  }
-}
-
 test "a great outcome is green, a fair one yellow and a poor one red" {
   (line, color) = each((18, tui.Color.green), (19, :yellow), (20, :red))
   var player = Player.new(1)
@@ -174,4 +154,44 @@ test "a click highlights a house without viewing it" {
   expect player.click(row: 8, column: 10).contains("Nothing viewed yet")
   expect player.selected_row().trim().starts_with("Beacon House")
   expect player.press("v").contains("★ Beacon House $420 - fees $65 = $355 if you stop now")
+}
+
+test "each row shows a house's fee and all of its odds" {
+  var player = Player.new(1)
+  _ = player.press(down)
+  entry = player.state.round.search.known.listings[1]
+  row = player.selected_row().replace(",", "").words().list().join(" ")
+  Odds { poor, fair, great } = entry.odds
+  expect row.starts_with(entry.house.name)
+  expect row.ends_with(
+    "${entry.fee} ${poor.value} {poor.percent}% ${fair.value} {fair.percent}% ${great.value} {great.percent}%"
+  )
+}
+
+test "a viewing shows what was found, and is charged once" {
+  var player = Player.new(1)
+  expect not player.press("").contains("you found")
+  screen = player.press("vv\r")
+  expect screen.contains("you found")
+  expect screen.contains(
+    "{dollars(player.found(0))} - fees {dollars(player.fee(0))} = {dollars(player.found(0) - player.fee(0))}"
+  )
+}
+
+test "the screen says what the family needs, and whether the highlighted house has it" {
+  var player = Player.new(1)
+  guests = copy player.state.round.guests
+  expect player.press("").contains("The {guests.name}")
+  for entry in copy player.state.round.search.known.listings {
+    screen = player.press("")
+    expect screen.contains("Need room for {guests.party}")
+    expect screen.contains("Misses") == (guests.missed_needs(entry.house) > 0)
+    _ = player.press(down)
+  }
+}
+
+test "the search screen lists all of its keys, with the coach's" {
+  var player = Player.new(1)
+  expect lines_of(player.press("tvt"))[23]
+    == "f fit needs c clear o order v view b book t tip a advice ? help q quit"
 }

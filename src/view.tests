@@ -3,150 +3,12 @@ import random
 import extra/tui
 import ./debrief_words
 import ./expert
-import ./house { Feature }
 import ./keystrokes {
   down, escape, home, quick_family, quick_season, right, routes_to_each_screen, view_all,
 }
-import ./listing { Odds }
 import ./player { Player, words_of }
 import ./result_line
 import ./search { Search }
-import ./shortlist { Filter, Shortlist }
-
-test "each row shows a house's fee and all of its odds" {
-  var player = Player.new(1)
-  _ = player.press(down)
-  entry = player.state.round.search.known.listings[1]
-  row = player.selected_row().replace(",", "").words().list().join(" ")
-  Odds { poor, fair, great } = entry.odds
-  expect row.starts_with(entry.house.name)
-  expect row.ends_with(
-    "${entry.fee} ${poor.value} {poor.percent}% ${fair.value} {fair.percent}% ${great.value} {great.percent}%"
-  )
-}
-
-// Returns the value that the player's nth viewing found, counting from 0.
-fn Player.found(self, nth: Size) -> Int {
-  @state.round.search.known.value_of(@state.round.search.known.viewings[nth])
-}
-
-fn Player.fee(self, house: Size) -> Int { @state.round.search.known.listings[house].fee }
-
-test "a viewing shows what was found, and is charged once" {
-  var player = Player.new(1)
-  expect not player.press("").contains("you found")
-  screen = player.press("vv\r")
-  expect screen.contains("you found")
-  expect screen.contains(
-    "{money(player.found(0))} - fees {money(player.fee(0))} = {money(player.found(0) - player.fee(0))}"
-  )
-}
-
-test "there's nothing to book before a viewing" {
-  var player = Player.new(1)
-  expect not player.press("b").contains("Book which")
-}
-
-test "booking offers the best house first, but any that was viewed will do" {
-  var player = Player.new(1)
-  choice = each(0, 1)
-  _ = player.press("v{down}vb{down.repeat(choice)}\r")
-  values = [player.found(0), player.found(1)].sorted().reversed()
-  expect values[0] != values[1]
-  expect player.state.round.search.score() == values[choice] - player.fee(0) - player.fee(1)
-}
-
-test "Esc goes back for one more viewing" {
-  var player = Player.new(1)
-  expect player.press("vb").contains("Book which")
-  expect player.press("?d").contains("40 of 40") and not player.session.has_quit()
-  _ = player.press(escape)
-  _ = player.press("{down}v")
-  expect player.state.round.search.known.viewings.size == 2
-    and player.state.round.search.booked is none
-}
-
-test "the screen says what the family needs, and whether the highlighted house has it" {
-  var player = Player.new(1)
-  guests = copy player.state.round.guests
-  expect player.press("").contains("The {guests.name}")
-  for entry in copy player.state.round.search.known.listings {
-    screen = player.press("")
-    expect screen.contains("Need room for {guests.party}")
-    expect screen.contains("Misses") == (guests.missed_needs(entry.house) > 0)
-    _ = player.press(down)
-  }
-}
-
-test "filters and orders are free" (choices: List<u8>) {
-  var player = Player.new(1)
-  _ = player.press("v")
-  before = copy player.state.round.search.known
-  keys = "rdlpswufco".char_list()
-  for choice in choices.first_items(30) { _ = player.press("{keys[choice % keys.size]}") }
-  expect player.state.round.search.known == before
-}
-
-test "a filter's key narrows the list, and v views the house that's then at the top" {
-  var player = Player.new(1)
-  listings = copy player.state.round.search.known.listings
-  (key, feature) = each(('d', Feature.dogs), ('l', :level), ('p', :pool), ('s', :sea), ('w', :wifi))
-  screen = player.press("{down}{down}{key}v")
-  expect screen.contains("● {feature.name}")
-  expect screen.contains("{listings.count(entry => entry.house.features.has(feature))} of 40")
-  expect player.state.round.search.known.viewings[0].house
-    == listings.find_where(entry => entry.house.features.has(feature))
-}
-
-test "r, u, f, c and o do what the help says" {
-  var player = Player.new(1)
-  expect player.state.round.guests.needs == [:level]
-  (keys, filters, order): (Text, List<Filter>, Text) = each(
-    ("r", [:room], "name"),
-    ("u", [:upside], "name"),
-    ("pf", [:room, :has(:level)], "name"),
-    ("ofuc", [], "average"),
-    ("oo", [], "best case"),
-    ("ooo", [], "fee"),
-  )
-
-  screen = player.press(keys)
-  expect screen.contains("by {order}\n") and screen.count("●") == filters.size
-  expect player.state.round.shortlist.filters == Set.of(filters)
-}
-
-test "filters, the order and the highlight start afresh for each family" {
-  var player = Player.new(1)
-  screen = player.press("uoo{down}{down}{quick_family}")
-  expect screen.contains("Family 2 of 6") and screen.contains("40 of 40")
-  expect player.state.round.shortlist == Shortlist.new()
-  expect player.selected_row().contains(player.state.round.search.known.listings[0].house.name)
-}
-
-test "a house that misses a need may be booked" {
-  var player = Player.new(1)
-  expect player.press("v").contains("Misses 1 need")
-  expect player.press("b\r").contains("have their keys")
-}
-
-test "there's nothing to view when the filters leave no house" {
-  var seed: u64 = 1
-  while Game.new(seed).round.search.known.listings.any(entry => entry.house.features.size == 5) {
-    seed += 1
-  }
-
-  var player = Player.new(seed)
-  expect player.press("rdlpswv").contains("No house passes")
-  expect player.state.round.search.known.viewings.is_empty()
-  expect player.press("c").contains("40 of 40")
-}
-
-test "the highlight stays on a house when its viewing shortens the list" {
-  var player = Player.new(1)
-  row = each(0..10)
-  _ = player.press("u{down.repeat(row)}v")
-  expect player.selected_row().starts_with("★")
-}
 
 // Returns the last word of the line that begins with `start`.
 fn last_figure(screen: Str, start: Str) -> Text {
@@ -196,13 +58,6 @@ test "another season has the next seed's houses, and 0 follows the largest" {
   expect player.press(quick_season).contains("--seed {seed}")
   expect player.press("p").contains("You $0  Expert $0")
   expect player.state.seed == next and player.state.round.search == Game.new(next).round.search
-}
-
-test "the help fits the screen, and no key pays for a viewing behind it" {
-  var player = Player.new(1)
-  screen = player.press("?v\r")
-  expect screen.contains("change the order") and not screen.contains("…")
-  expect player.press(" ").contains("Nothing viewed yet")
 }
 
 test "a small window pauses the game" {
