@@ -4,7 +4,7 @@ import ./expert
 import ./keystrokes {
   down, end, escape, home, left, page_down, page_up, right, shift_tab, up, view_all,
 }
-import ./player { Player, dollars, ledger_words, lines_of, words_of }
+import ./player { Player, dollars, last_figure, ledger_words, lines_of, words_of }
 
 // Returns the rows that a search's table should have.
 fn expected_rows(reviewed: Review) -> List<Text> {
@@ -125,6 +125,43 @@ test "the explanation of an early booking of the worst house can be read whole" 
   expect words_of(player.press(end))
     .contains(debrief_words.explain(reviewed, reviewed.steps.size - 1))
   expect not screen.contains("…")
+}
+
+test "after a booking, the expert's search and both scores are shown" {
+  var player = Player.new(each(1, 2, 3))
+  theirs = expert.play(player.state.round.search)
+  expect not player.press("v").contains("expert's search")
+  screen = player.press("b\r")
+  expect last_figure(screen, "You ") == dollars(player.found(0) - player.fee(0))
+  expect last_figure(screen, "The expert ") == dollars(theirs.score() else panic("unbooked"))
+  for viewing in theirs.known.viewings {
+    expect screen.contains(theirs.known.listings[viewing.house].house.name)
+  }
+}
+
+test "the highlighted move is explained in full, in either search" {
+  var player = Player.new(each(1, 2, 3))
+  screen = player.press("v{down}v{down}vb\r")
+  debrief = player.state.round.debrief else panic("there's no debrief")
+  row = player.state.round.screen.debrief_rows.player
+  expect debrief.player.steps.all(step => step.loss <= debrief.player.steps[row].loss)
+  expect words_of(screen).contains(debrief_words.explain(debrief.player, row))
+  expect words_of(player.press("{right}{down}")).contains(debrief_words.explain(debrief.expert, 1))
+}
+
+test "a search of every house can be reviewed, with nothing cut off" {
+  var player = Player.new(each(1, 2, 3))
+  expect not player.press(view_all).contains("…")
+  expect not player.press("b{down.repeat(39)}").contains("…")
+  _ = player.press("\r{home}")
+  debrief = player.state.round.debrief else panic("there's no debrief")
+  expect debrief.player.steps.size == 41
+  for step in 0..41 {
+    screen = player.press("")
+    expect words_of(screen).contains(debrief_words.explain(debrief.player, step))
+    expect not screen.contains("…")
+    _ = player.press(down)
+  }
 }
 
 // The ways to take the debrief off the screen or cover it, and then come back.

@@ -1,7 +1,6 @@
 import ./keystrokes { quick_family }
 import ./listing { Grade, Listing }
 import ./player { Player }
-import ./result_line
 
 // Views the first few houses and books the first. Returns the score, worked out by hand.
 fn Game.house_family(edit self, viewings: Size) -> Int {
@@ -127,8 +126,9 @@ test "fees rise to high season and fall again, and each catalog is for the famil
   expect fees.min() == lowest and fees.max() == highest
 }
 
-// Returns a player at the end of a season with this much loss and luck in all.
-fn after_season(loss: Size, luck: Int) -> Player {
+// Returns a player at the end of a season with this much loss and luck in all. It's here because
+// only this module may write `past`.
+pub fn after_season(loss: Size, luck: Int) -> Player {
   even = Ledger { par: 900, score: 900 }
   var player = Player.new(1)
   player.state.past = List.filled(6, Placement {
@@ -140,30 +140,6 @@ fn after_season(loss: Size, luck: Int) -> Player {
 
   player.state.past[2].player = Ledger { par: 900, loss, score: 900 - loss + luck }
   player
-}
-
-test "a season is ranked by its loss for each family, whatever the luck" {
-  (loss, judgment, rank) = each(
-    (0, "Flawless", "the expert's equal"),
-    (1, "Good", "head of lettings"),
-    (6 * 30, "Good", "head of lettings"),
-    (6 * 30 + 1, "Shaky", "trusted agent"),
-    (6 * 100, "Shaky", "trusted agent"),
-    (6 * 100 + 1, "Poor", "keeper of the keys"),
-    (6 * 200, "Poor", "keeper of the keys"),
-    (6 * 200 + 1, "Poor", "tourist"),
-  )
-
-  var player = after_season(loss, each(-2000, 0, 2000))
-  screen = player.press("")
-  expect screen.contains("{judgment} judgment,") and screen.contains("judgment alone: {rank}.")
-  expect result_line.of(player.state.results()[0]).ends_with(" My rank: {rank}.")
-}
-
-test "a season's luck is ordinary within $50 a family, and no further" {
-  (luck, word) = each((-301, "bad"), (-300, "ordinary"), (300, "ordinary"), (301, "good"))
-  var player = after_season(each(0, 900), luck)
-  expect player.press("").contains("judgment, {word} luck.")
 }
 
 // A house that a season dealt, and how it turned out.

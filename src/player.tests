@@ -137,3 +137,9 @@ pub fn Player.found(self, nth: Size) -> Int {
 }
 
 pub fn Player.fee(self, house: Size) -> Int { @state.round.search.known.listings[house].fee }
+
+// Returns the last word of the line that begins with `start`.
+pub fn last_figure(screen: Str, start: Str) -> Text {
+  line = screen.lines().first_where(each => each.trim().starts_with(start)) else panic("no {start}")
+  line.words().last() else panic("it's blank")
+}

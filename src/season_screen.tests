@@ -1,5 +1,7 @@
+import ./game { after_season }
 import ./keystrokes { down, end, home, quick_season }
-import ./player { Player, dollars, ledger_words, lines_of, words_of }
+import ./player { Player, dollars, last_figure, ledger_words, lines_of, words_of }
+import ./result_line
 import ./review { Ledger }
 
 fn total(parts: [Ledger]) -> Ledger {
@@ -103,4 +105,50 @@ test "following ten tips for each family is good choosing and late stopping" {
   screen = player.press(("tv".repeat(10) + "b\rn").repeat(6))
   expect lines_of(screen)[12].ends_with(" $4,070") and not screen.contains("…")
   expect screen.contains("Work on your stopping: too soon cost $0, too late $1,625.")
+}
+
+test "a season is ranked by its loss for each family, whatever the luck" {
+  (loss, judgment, rank) = each(
+    (0, "Flawless", "the expert's equal"),
+    (1, "Good", "head of lettings"),
+    (6 * 30, "Good", "head of lettings"),
+    (6 * 30 + 1, "Shaky", "trusted agent"),
+    (6 * 100, "Shaky", "trusted agent"),
+    (6 * 100 + 1, "Poor", "keeper of the keys"),
+    (6 * 200, "Poor", "keeper of the keys"),
+    (6 * 200 + 1, "Poor", "tourist"),
+  )
+
+  var player = after_season(loss, each(-2000, 0, 2000))
+  screen = player.press("")
+  expect screen.contains("{judgment} judgment,") and screen.contains("judgment alone: {rank}.")
+  expect result_line.of(player.state.results()[0]).ends_with(" My rank: {rank}.")
+}
+
+test "a season's luck is ordinary within $50 a family, and no further" {
+  (luck, word) = each((-301, "bad"), (-300, "ordinary"), (300, "ordinary"), (301, "good"))
+  var player = after_season(each(0, 900), luck)
+  expect player.press("").contains("judgment, {word} luck.")
+}
+
+test "a season can be played to its end, and another begun" {
+  var player = Player.new(1), total = 0
+  for number in 1..=6 {
+    expect player.press("n").contains("Family {number} of 6")
+    screen = player.press("vb\r\r")
+    total += player.found(0) - player.fee(0)
+    expect screen.contains("You {dollars(total)}  Expert")
+  }
+
+  screen = player.press("nn")
+  expect screen.contains("Your rank") and last_figure(screen, "You  ") == dollars(total)
+  expect player.press("p").contains("Family 1 of 6") and player.state.seed == 2
+}
+
+test "another season has the next seed's houses, and 0 follows the largest" {
+  (seed, next) = each((u64(7), u64(8)), (u64.max_value(), u64(0)))
+  var player = Player.new(seed)
+  expect player.press(quick_season).contains("--seed {seed}")
+  expect player.press("p").contains("You $0  Expert $0")
+  expect player.state.seed == next and player.state.round.search == Game.new(next).round.search
 }

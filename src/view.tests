@@ -1,64 +1,12 @@
 // These tests play the game by its keys, with no terminal.
 import random
 import extra/tui
-import ./debrief_words
-import ./expert
 import ./keystrokes {
   down, escape, home, quick_family, quick_season, right, routes_to_each_screen, view_all,
 }
 import ./player { Player, words_of }
 import ./result_line
 import ./search { Search }
-
-// Returns the last word of the line that begins with `start`.
-fn last_figure(screen: Str, start: Str) -> Text {
-  line = screen.lines().first_where(each => each.trim().starts_with(start)) else panic("no {start}")
-  line.words().last() else panic("it's blank")
-}
-
-test "after a booking, the expert's search and both scores are shown" {
-  var player = Player.new(each(1, 2, 3))
-  theirs = expert.play(player.state.round.search)
-  expect not player.press("v").contains("expert's search")
-  screen = player.press("b\r")
-  expect last_figure(screen, "You ") == money(player.found(0) - player.fee(0))
-  expect last_figure(screen, "The expert ") == money(theirs.score() else panic("unbooked"))
-  for viewing in theirs.known.viewings {
-    expect screen.contains(theirs.known.listings[viewing.house].house.name)
-  }
-}
-
-test "the highlighted move is explained in full, in either search" {
-  var player = Player.new(each(1, 2, 3))
-  screen = player.press("v{down}v{down}vb\r")
-  debrief = player.state.round.debrief else panic("there's no debrief")
-  row = player.state.round.screen.debrief_rows.player
-  expect debrief.player.steps.all(step => step.loss <= debrief.player.steps[row].loss)
-  expect words_of(screen).contains(debrief_words.explain(debrief.player, row))
-  expect words_of(player.press("{right}{down}")).contains(debrief_words.explain(debrief.expert, 1))
-}
-
-test "a season can be played to its end, and another begun" {
-  var player = Player.new(1), total = 0
-  for number in 1..=6 {
-    expect player.press("n").contains("Family {number} of 6")
-    screen = player.press("vb\r\r")
-    total += player.found(0) - player.fee(0)
-    expect screen.contains("You {money(total)}  Expert")
-  }
-
-  screen = player.press("nn")
-  expect screen.contains("Your rank") and last_figure(screen, "You  ") == money(total)
-  expect player.press("p").contains("Family 1 of 6") and player.state.seed == 2
-}
-
-test "another season has the next seed's houses, and 0 follows the largest" {
-  (seed, next) = each((u64(7), u64(8)), (u64.max_value(), u64(0)))
-  var player = Player.new(seed)
-  expect player.press(quick_season).contains("--seed {seed}")
-  expect player.press("p").contains("You $0  Expert $0")
-  expect player.state.seed == next and player.state.round.search == Game.new(next).round.search
-}
 
 test "a small window pauses the game" {
   var player = Player.new(1)
@@ -119,21 +67,6 @@ fn score_so_far(state: Game) -> Int {
   }
 
   score
-}
-
-test "a search of every house can be reviewed, with nothing cut off" {
-  var player = Player.new(each(1, 2, 3))
-  expect not player.press(view_all).contains("…")
-  expect not player.press("b{down.repeat(39)}").contains("…")
-  _ = player.press("\r{home}")
-  debrief = player.state.round.debrief else panic("there's no debrief")
-  expect debrief.player.steps.size == 41
-  for step in 0..41 {
-    screen = player.press("")
-    expect words_of(screen).contains(debrief_words.explain(debrief.player, step))
-    expect not screen.contains("…")
-    _ = player.press(down)
-  }
 }
 
 test "a screen of any size can be drawn" (columns: u8, rows: u8) {
