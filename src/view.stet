@@ -5,10 +5,10 @@ import ./booking_dialog
 import ./debrief_screen
 import ./game { Game }
 import ./help_screen
-import ./look { money }
 import ./quit_dialog
 import ./search_screen
 import ./season_screen
+import ./title_bar
 
 // In a smaller window, odds would be cut off.
 const min_columns = 80
@@ -31,7 +31,7 @@ pub fn show(edit state: Game) {
       if ui.is_pressed(:char('q'), help: "quit") { ui.quit() }
     } else {
       ui.column(width: :fixed(min(columns, max_columns)), height: :fill, () => {
-        title_bar(state)
+        title_bar.show(state)
         current_screen(edit state)
       })
 
@@ -79,20 +79,4 @@ fn current_screen(edit state: Game) {
   }
 
   if ui.is_pressed(:char('?'), help: "help") { state.screen.shows_help = true }
-}
-
-fn title_bar(state: Game) {
-  season = state.summary()
-  whose = if season.coached > 0 { "Coached" } else { "You" }
-  progress = if state.is_over() {
-    "End of the season"
-  } else {
-    "Family {state.past.size + 1} of {game.weeks.size} · {state.round.week.title}"
-  }
-
-  ui.row(gap: 2, padding: (1, 0), style: look.banner, () => {
-    ui.label("ONE MORE VIEWING")
-    ui.label(progress, width: :fill)
-    ui.label("{whose} {money(season.player.score)}  Expert {money(season.expert.score)}")
-  })
 }
