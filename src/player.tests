@@ -72,6 +72,13 @@ pub fn Player.random_event(edit self, edit rng: Rng) -> Event {
   rng.choice(@events()) else panic("no key works")
 }
 
+// A screen could take a key without listing it, so this adds every character.
+pub fn Player.events_and_characters(edit self) -> List<Event> {
+  var events = @events()
+  for byte in u8(32)..127 { events.push_unique(:key(:char(Char(byte)), :plain)) }
+  events
+}
+
 // Every key but Ctrl-C, alone and with Shift, Alt or Ctrl, whether or not a screen lists it.
 pub fn every_key() -> List<Event> {
   var keys: List<Key> = [:enter, :tab, :backspace, :escape, :up, :down, :left, :right]
