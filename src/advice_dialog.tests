@@ -35,7 +35,7 @@ test "the advice prices the best move, the highlighted house and booking now" {
   expect lines_of(player.press("vb{down}\r"))[21] == "You $945 -$65 -$216 -$49 $615 coached"
 }
 
-test "before any viewing, there's nothing to add to or to book, and q quits at once" {
+test "before any viewing, the advice has nothing to add to or to book, and q quits at once" {
   var player = Player.new(11)
   expect advice_in(player.press("ta")) == [
     "Best move: View Anchor House",
@@ -126,7 +126,7 @@ test "making the coach's best move every time ties with the expert" {
   expect screen.contains("Your rank, with coaching for 6 of 6 families: the expert's equal.")
 }
 
-test "no other key or click does anything, and Esc goes back to just where I was" {
+test "the advice ignores every key and click but q and Esc, which goes back to just where I was" {
   set_time_limit(120s)
   var player = Player.new(11)
   _ = player.press("t" + each("", "vuoo{down.repeat(15)}{up}", "vt", "vrdlpsw"))

@@ -23,7 +23,7 @@ test "a house that misses a need may be booked" {
   expect player.press("b\r").contains("have their keys")
 }
 
-test "Esc goes back for one more viewing" {
+test "Esc closes the booking dialog for one more viewing" {
   var player = Player.new(1)
   expect player.press("vb").contains("Book which")
   expect player.press("?d").contains("40 of 40") and not player.session.has_quit()

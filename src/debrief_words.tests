@@ -23,7 +23,7 @@ fn comment(safe: Dollars, viewed: [Size], booked: Size, step: Size) -> Text {
   explain(Review.of(search) else panic("it wasn't booked"), step)
 }
 
-test "sound moves" {
+test "a sound move is explained by its cutoff, or by what's in hand" {
   expect comment(700, [1], 1, 0)
     == "Sound. Wild had a cutoff of $1,233: with less than that in hand, it's worth its $40 fee."
   expect comment(710, [0, 1], 0, 1)
@@ -32,7 +32,7 @@ test "sound moves" {
     == "Sound. With $1,400 in hand, there was nothing to gain by looking on."
 }
 
-test "each kind of mistake" {
+test "each kind of mistake has its own explanation" {
   expect comment(1400, [0, 1], 0, 1)
     == "One viewing too many, which loses $25 on average. Wild had a cutoff of $1,233. With $1,400 in hand, it would add $15 on average, for a $40 fee."
   expect comment(700, [2], 2, 0).starts_with(

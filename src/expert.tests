@@ -15,7 +15,7 @@ test "a cutoff is where a viewing breaks even" {
   expect cutoff(certain(80, 50)).dollars() == -30.0
 }
 
-test "it tries a long shot before a house with a better average" {
+test "the expert tries a long shot before a house with a better average" {
   var known = Knowledge.new([steady, long_shot])
   expect advise(known) == :view(1)
   (grade, expected) = each((Grade.great, Move.book(1)), (:fair, :view(0)))
@@ -23,7 +23,7 @@ test "it tries a long shot before a house with a better average" {
   expect advise(known) == expected
 }
 
-test "it takes the earlier house when cutoffs tie, even if their odds differ" {
+test "the expert takes the earlier house when cutoffs tie, even if their odds differ" {
   sure = certain(20, 1320)
   expect cutoff(sure).dollars() == cutoff(long_shot).dollars()
   (first, second) = each((sure, long_shot), (long_shot, sure), (long_shot, long_shot))
@@ -44,14 +44,14 @@ test "a house is next in line even if it isn't worth its fee, until every house 
   expect next_in_line(known) is none
 }
 
-test "it stops when a viewing would only break even" {
+test "the expert stops when a viewing would only break even" {
   (in_hand, expected) = each((1299, Move.view(1)), (1300, :book(0)))
   var known = Knowledge.new([certain(0, in_hand), long_shot])
   known.learn(Viewing { house: 0, grade: :fair })
   expect advise(known) == expected
 }
 
-test "it houses the family even if every fee is more than the house is worth" {
+test "the expert houses the family even if every fee is more than the house is worth" {
   var rng = random.new(1)
   expect play(Search.new([certain(90, 50), certain(80, 50)], edit rng)).score() == -30
 }
@@ -78,15 +78,18 @@ fn expect_unbeaten(listings: [Listing]) {
   expect (expected_score(Knowledge.new(listings)) - model.best_play(listings, none)).abs() < 1e-6
 }
 
-test "no way of searching does better on average" (seed: u64) {
+test "no way of searching beats the expert on average" (seed: u64) {
   expect_unbeaten(small_catalog(seed))
 }
 
-test "nor does one with extreme listings" (first: Listing, others: List<Listing>) {
+test "no way of searching extreme listings beats the expert" (
+  first: Listing,
+  others: List<Listing>,
+) {
   expect_unbeaten([first] + others.first_items(3))
 }
 
-test "what the player viewed makes no difference to it" (seed: u64) {
+test "what the player viewed makes no difference to the expert" (seed: u64) {
   var rng = random.new(seed)
   var players = Search.new(small_catalog(seed), edit rng)
   before = play(players)
@@ -95,7 +98,7 @@ test "what the player viewed makes no difference to it" (seed: u64) {
   expect play(players).known == before.known and play(players).booked == before.booked
 }
 
-test "it plays the same in two worlds until a viewing tells them apart" (seed: u64) {
+test "the expert plays the same in two worlds until a viewing tells them apart" (seed: u64) {
   var rng = random.new(seed)
   one = play(Search.new(small_catalog(seed), edit rng))
   other = play(Search.new(small_catalog(seed), edit rng))

@@ -43,7 +43,9 @@ test "on no screen does a key change a house, undo a move, or charge a fee unles
   }
 }
 
-test "nor does any run of keys and clicks" (seed: u64) {
+test "no run of keys and clicks changes a house, undoes a move, or charges but for a viewing" (
+  seed: u64,
+) {
   set_time_limit(120s)
   var player = Player.new(seed), rng = random.new(seed)
   for _ in 0..60 { player.expect_fair(player.random_event(edit rng)) }

@@ -37,7 +37,7 @@ test "the terminal is put back after SIGTERM" {
   expect Terminal.mode is :normal and Signals.exit_signal == :term
 }
 
-test "it says so if there's no terminal" {
+test "the game says so if there's no terminal" {
   Terminal.attached = false
   expect main() == 1 and Log.lines.any(line => line.contains("can't use the terminal"))
 }
@@ -198,7 +198,7 @@ test "the results are printed after SIGTERM, which is still how it exits" {
   expect play([quick_family.repeat(2)]).1 == two_of_11 and Signals.exit_signal == :term
 }
 
-test "it says so, once, if the results can't be written" {
+test "the game says so, once, if the results can't be written" {
   season = Summary { seed: 1, families: 1, coached: 0, player: Ledger {}, expert: Ledger {} }
   Stdout.write_unbuffered.answer_next(:failed(:closed))
   print_results([season, season])

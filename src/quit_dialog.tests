@@ -35,7 +35,7 @@ test "q quits at once before the first viewing, and after the end of the season"
   expect player.session.has_quit()
 }
 
-test "in between, q asks, and y then quits" {
+test "while a season is under way, q asks, and y then quits" {
   var player = Player.new(11)
   _ = player.press(each(mid_season_routes))
   screen = player.press("q")
@@ -67,7 +67,7 @@ test "a slip after the first viewing costs nothing" {
   expect player.session.has_quit()
 }
 
-test "Esc goes back to the booking dialog, with the same house chosen" {
+test "Esc goes back from the question to the booking dialog, with the same house chosen" {
   var player = Player.new(11)
   before = player.press("v{down}vb{down}")
   expect before.contains("Book which") and player.selected_row().starts_with("Alder Villa")
@@ -78,7 +78,7 @@ test "Esc goes back to the booking dialog, with the same house chosen" {
   expect player.state.round.search.score() == 420
 }
 
-test "Esc goes back to the debrief, to a family that has just arrived, and to the help" {
+test "Esc goes back from the question to the debrief, to a new family, and to the help" {
   var player = Player.new(11)
   expect player.press("vb\rqn{escape}").contains("The Moreaus have their keys.")
   expect player.press("n").contains("The Lindqvists")
@@ -111,7 +111,7 @@ test "no single key ends a season that's under way, and y does nothing unasked" 
   }
 }
 
-test "while it asks, no other key or click does anything, and Esc goes back to just where I was" {
+test "the question ignores every key and click but its answers, and Esc goes back to where I was" {
   set_time_limit(120s)
   var player = Player.new(11)
   _ = player.press(each(mid_season_routes))

@@ -66,7 +66,8 @@ test "however I quit, a pipe gets what the terminal would be left with" with sce
   })
 }
 
-test "with no terminal at all, it says so" with scenarios {
+test "with no terminal at all, the game says that there's none, whatever its input is"
+    with scenarios {
   scenarios.run(program.main, autostart: false, () => {
     stderr = "one-more-viewing: can't use the terminal: there's no terminal to read keys from or to draw on\n"
     expect run_command("", input: each("", "v\n")) == CommandResult { exit_code: 1, stderr }

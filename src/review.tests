@@ -123,11 +123,17 @@ test "par, each loss and the luck match a player who tries everything" (seed: u6
   expect_model_agrees(small_catalog(seed), seed)
 }
 
-test "they match with extreme listings too" (first: Listing, others: List<Listing>, seed: u64) {
+test "par, losses and luck match the model on extreme listings" (
+  first: Listing,
+  others: List<Listing>,
+  seed: u64,
+) {
   expect_model_agrees([first] + others.first_items(3), seed)
 }
 
-test "they match on a few real houses, whose amounts often end in 50 cents" (seed: u64) {
+test "par, losses and luck match the model on real houses, whose amounts often end in 50 cents" (
+  seed: u64,
+) {
   var rng = random.new(seed)
   listings = catalog.generate(family.cast[seed % 10], Week.all[seed % 3], edit rng)
   expect_model_agrees(rng.sample(listings, rng.between(1, 4)), seed)

@@ -67,7 +67,7 @@ fn Player.expect_no_leak(self, start: Player, turns: [Turn], edit rng: Rng) {
   }
 }
 
-test "nor do the help and the booking dialog, before or after any viewing" {
+test "the help and the booking dialog give away no unseen house, before or after any viewing" {
   seed = each(1..=8)
   start = Player.new(u64(seed))
   help: List<Key> = [:char('?'), :escape]
@@ -80,7 +80,7 @@ test "nor do the help and the booking dialog, before or after any viewing" {
   player.expect_no_leak(start, turns, edit rng)
 }
 
-test "nor does the question that q asks, or going back from it" {
+test "the question that q asks gives away no unseen house, and nor does going back from it" {
   seed = each(1..=8)
   start = Player.new(u64(seed))
   keys: List<Key> = [:char('v'), :char('u'), :down, :char('?'), :escape, :char('v'), :char('b')]
@@ -94,7 +94,7 @@ test "nor does the question that q asks, or going back from it" {
   player.expect_no_leak(start, turns, edit rng)
 }
 
-test "nor does the coach" {
+test "the coach gives away no unseen house" {
   seed = each(1..=8)
   start = Player.new(u64(seed))
   keys: List<Key> = [:char('v'), :down, :char('v'), :char('u'), :char('v'), :char('f'), :char('v')]
@@ -108,7 +108,7 @@ test "nor does the coach" {
   player.expect_no_leak(start, turns, edit rng)
 }
 
-test "nor does any other key or click, for any family" (seed: u64) {
+test "no run of keys and clicks gives away an unseen house, for any family" (seed: u64) {
   set_time_limit(120s)
   var start = Player.new(seed), rng = random.new(seed), turns = List<Turn>()
   _ = start.press(quick_family.repeat(rng.below(6)))

@@ -13,7 +13,7 @@ test "a lucky win isn't called good judgment, nor an unlucky loss bad" {
     == "You tied with the expert. Your mistakes cost $0, and luck favored neither of you."
 }
 
-test "it says to work on choosing unless stopping cost more" {
+test "a season's end says to work on choosing unless stopping cost more" {
   (loss, too_soon, too_late, lesson) = each(
     (1, 0, 0, "Work on your choosing: it cost $1."),
     (2400, 700, 500, "Work on your choosing: it cost $1,200."),
