@@ -1,34 +1,35 @@
 # One More Viewing
 
-A terminal game of narrowing vacation rentals and paying to inspect them, where the skill lies in
-knowing when to stop looking.
+One More Viewing is a terminal game about knowing when to stop looking. You manage vacation rentals,
+and have to find a house for each of the six families that arrive in a season.
 
-Six families arrive in a season, and each gets a catalog of forty houses. A listing shows what the
-house would be worth to them if it's poor, fair or great, and the odds of each. Pay its fee and you
-find out. You score the value of the house that you book, less all the fees. Then an expert's search
-of the same houses is set beside yours, each move is explained, and your score is split in three:
+Each family gets a catalog of forty houses. A listing shows what the house would be worth to them if
+it's poor, fair or great, and the odds of each. If you pay its fee, you find out which it is. You score
+the value of the house that you book, less all the fees. Then an expert searches the same houses, and
+the game shows how much of your score was judgment and how much was luck.
 
-- **Par** is what the best play scores on that catalog, on average.
-- **Judgment** is what your moves lost on average, given what you knew when you made them.
-- **Luck** is the rest.
+## Your first family
 
-Judgment is shown as two columns, which add up to it:
-
-- **Stopping** is what a viewing lost when the best move was to book (too late), and what booking your
-  best house would have lost at the time that you booked (too soon).
-- **Choosing** is the rest: trying the wrong house, or booking a worse one than your best.
-
-The end of a season says which of the two to work on. Stopping too soon can lose more than the next
-viewing would add after its fee, since you give up the viewings after it too. The game then says
-"The rest comes from later viewings."
-
-## Playing
+You need a terminal of at least 80 columns by 24 rows. Build the game and start it:
 
     stet build
-    tmp/main              # a new season
-    tmp/main --seed 4821  # the same houses every time, to replay or to share
+    tmp/main --seed 11
 
-It needs a terminal of at least 80 columns by 24 rows, and saves nothing.
+1. Press Space to leave the rules.
+2. Press `v` to view Alder Villa for $30. It turns out to be worth $460.
+3. Press ↓ and then `v` to view Anchor House for $10. It's worth $670.
+4. Press `b` and then Enter to book the better of the two. You score $670 less $40 in fees.
+5. The debrief now sets your search beside the expert's. Use the arrows to have each move explained.
+6. Press `q` and then `y` to quit.
+
+The game leaves this line on the terminal:
+
+    Seed 11, 1 of 6 families: me $630, the expert $1,305.
+
+To play on, press `n` in place of step 6. A seed always deals the same houses, so you can replay a
+season or share it. Without `--seed`, you get a new one. The game saves nothing.
+
+## The keys
 
 | Key | What it does |
 |-|-|
@@ -41,44 +42,32 @@ It needs a terminal of at least 80 columns by 24 rows, and saves nothing.
 | `f`, `c`, `o` | Filters for the family's needs, clears the filters, changes the order |
 | `t`, `a` | Asks the coach for a tip, or for advice |
 | ← → | Switches between your moves and the expert's |
-| `n`, `p` | Goes on to the next family, plays another season |
+| `n`, `p` | Goes on to the next family, plays another season with the next seed |
 | `q` | Quits. If a season is under way it asks first: `y` quits, and Esc goes back |
 
 A season is under way from its first paid viewing until the end-of-season screen. The question shows
-its seed, so that you can play the same houses again. In a window that's too small, `q` quits without
-asking, and Ctrl-C always does.
+its whole seed, so that you can play the same houses again. In a window that's too small, `q` quits
+without asking, and Ctrl-C always does.
 
-Esc and the key after it are two keys, however close together they come. That has two limits:
+Esc and the key after it are two keys, even if they come together, so Alt and a key may count as those
+two. The exceptions are keys such as the arrows, which are sent as Esc and then `[` or `O`, and a
+terminal's own replies, which are ignored.
 
-- Where a terminal sends Alt and a key as Esc and that key, they count as those two.
-- Esc followed at once by `[` or `O` may begin a key such as an arrow, since that's how those are sent.
+## Judgment and luck
 
-A terminal's own replies, which begin with something like Esc, `]` and a digit, aren't read as keys.
+The debrief splits your score in three:
 
-## Your results
+- **Par** is what the best play scores on that catalog, on average.
+- **Judgment** is what your moves lost on average, given what you knew when you made them.
+- **Luck** is the rest.
 
-When you quit, by `q`, `y` or Ctrl-C, a line of plain text is left on the terminal for each season of
-this run in which you've housed a family, oldest first:
+Judgment is shown as two columns, and the end of a season says which of them to work on:
 
-    Seed 11, 6 of 6 families: me $1,150, the expert $6,010. My rank: tourist.
-    Seed 12, 6 of 6 families: me $2,700, the expert $4,910. My rank: tourist.
-    Seed 13, 1 of 6 families: me $55, the expert $965.
-
-The amounts are the title bar's, and there's a rank once all six families are housed. A family counts
-as soon as you've booked. One that you're still searching for doesn't, and nor do its fees. If you've
-housed nobody, nothing is printed.
-
-If a family that you housed was coached, the line says so. It ends "My rank, with coaching for 2 of 6
-families: tourist.", or if there's no rank, "With coaching for 1 of 2 families."
-
-To keep your results, send them to a file or a pipe:
-
-    tmp/main >> scores.txt
-    tmp/main | tee -a scores.txt  # to see them too
-
-The game plays on the terminal as usual, and just those lines go to the file or pipe, however you
-quit. Keys must come from the terminal, so if the input is a pipe or a file, it says so and exits
-with status 1.
+- **Stopping** is what a viewing lost when the best move was to book (too late), and what booking your
+  best house would have lost at the time that you booked (too soon). Stopping too soon can lose more
+  than the next viewing would add after its fee, since you give up the viewings after it too.
+- **Choosing** is the rest, which comes from trying the wrong house or booking a worse one than your
+  best.
 
 ## The coach
 
@@ -92,95 +81,67 @@ out for you on the search screen. It's free, and knows only the listings and you
 
 Once either key has answered, that family is marked "coached" on its search screen, in its debrief and
 in the season's table, and your rank says how many families were. From its booking to the end of the
-season, the title bar says "Coached" in place of "You". Nothing is scored differently.
+season, the title bar says "Coached" in place of "You". It's scored and counted like any other family.
+
+## Your results
+
+When you quit, the game leaves a line for each season of this run in which you've housed a family,
+oldest first. A family counts as soon as you've booked, so one that you're still searching for doesn't,
+and nor do its fees. There's a rank once all six are housed. For example, start `tmp/main --seed 11`,
+press Space, then `v`, `b`, Enter and `n` for each of the six families, and then `q`. That leaves:
+
+    Seed 11, 6 of 6 families: me $1,150, the expert $6,010. My rank: tourist.
+
+If a family that you housed was coached, the line ends like "My rank, with coaching for 2 of 6
+families: tourist.", or if there's no rank, "With coaching for 1 of 2 families."
+
+To keep your results, send them to a file or a pipe, as in `tmp/main >> scores.txt`. The game plays on
+the terminal as usual, and just those lines go to the file. Keys must come from the terminal, so if the
+input is a pipe or a file, the game says so and exits with status 1.
 
 ## What's proved
 
-The proofs are about the rules behind the screens. For every rule below, these are only tested:
+The compiler proves these rules for every game. They're about the code behind the screens.
 
-- That each key does what it should to the highlighted house, and that the screens and the printed
-  lines show the right figures, words and marks, and nothing more.
-- That each family is dealt its own houses from the season's seed, and that nothing replaces a search
-  or a season that's under way.
-- That the game never crashes or hangs.
-
-These are proved:
-
-- **Fixed quality.** Viewing and booking never change a house's quality or its listing, and never
-  undo a viewing. A viewing shows the truth.
-- **Honest odds.** A house is decided by one roll and its own listing's odds. Of the hundred possible
-  rolls, each outcome gets exactly as many as those odds say. That the rolls are fair is only tested.
-- **The house you ask for.** Viewing a house charges for that house and no other. Booking one that
-  was viewed books that house, costs nothing and is final.
-- **Exact score.** Your score for a family is exactly the booked house's true value minus the fees of
-  the houses that you viewed, and no house is charged twice. The debrief has that score. The season's
-  totals count each housed family once, for you and for the expert.
-- **No hints.** A new search has nothing viewed, no filter on and no house picked out for you. The
-  expert's search isn't there to be shown until you've booked.
-- **No peeking.** The expert searches the same houses from scratch, and each of its moves is decided
-  by the listings and the viewings that it has paid for by then, and nothing else.
-- **The expert's rule.** A cutoff is exactly the amount in hand at which a viewing breaks even. The
-  expert views the unseen house with the highest cutoff, and the earlier in the catalog in a tie.
-  After its first viewing, it goes on for just as long as some viewing is expected to gain more than
-  its fee. Then it books the best house that it saw.
-- **No hindsight.** Par depends only on the listings. A move's loss depends only on the listings, the
-  move and the viewings before it. Par, judgment and luck add up to the score. That par and the losses
-  are the right amounts is only tested.
-- **Choosing and Stopping** add up to judgment. A viewing's loss counts as stopping too late if the
-  expert would have booked, and otherwise not as stopping at all. A booking's loss counts as stopping
-  too soon, apart from how far its house falls short of the best one seen. That the Stopping column is
-  too soon plus too late is only tested.
-- **A free coach.** Asking for a tip or advice views nothing and books nothing. The answer is worked
-  out from the listings, your viewings and the highlight, and nothing else. A tip is the house that's
-  next in the expert's order, and the advice's best move is the one that the expert would make.
-- **No surprises.** The debrief charges each viewing, and a booking of your best house, exactly what
-  the advice would have said just before that move.
-- **Coached stays coached.** A new search is uncoached. Asking the coach marks the family, and viewing
-  or booking never changes the mark, which goes with it into the season's record.
-- **The catalog** has forty houses, with fees in their week's range, and at least six that miss none
-  of the family's needs. The ranges themselves, and how missed needs are counted, are only tested.
-- **Asking first.** Once a fee has been paid or a family housed, and until the season is over, a
-  request to quit opens the question. At any other time it quits. That `q` makes that request on each
-  screen is only tested. Ctrl-C skips the question, and so does `q` in a window that's too small.
-- **Results.** The results hold the earlier seasons, and then this one, once, if a family has been
-  housed in it. Its entry has its seed, its totals, and how many families were housed and coached.
-  Starting another season leaves the results as they were, and deals the first family just as starting
-  the game with the next seed would. That the other five match too is only tested.
+- **The houses are fixed.** Viewing and booking never change a house or undo a viewing, and a viewing
+  shows the truth.
+- **The odds are honest.** A house is decided by one roll, and each outcome gets exactly as many of the
+  hundred possible rolls as its listing says.
+- **The score is exact.** It's the booked house's true value, less one fee for each house that you
+  viewed. A booking is free and final. The season's totals count each housed family once.
+- **There are no hints.** A new search has nothing viewed, filtered or picked out, and the expert's
+  search doesn't exist until you've booked.
+- **The expert doesn't peek.** It searches the same houses, knowing only the listings and its own
+  viewings. It views the unseen house with the highest cutoff, and the earlier one in a tie. After its
+  first viewing, it goes on just while some viewing is expected to gain more than its fee. Then it
+  books the best house that it saw.
+- **There's no hindsight.** Par depends only on the listings, and a move's loss only on the move and
+  what you knew before it. Par, judgment and luck add up to the score, and Choosing and Stopping add up
+  to judgment.
+- **The coach is free and consistent.** It views nothing, books nothing and sees no unseen house. Its
+  tip and its best move follow the expert's rule. The debrief charges a viewing, or a booking of your
+  best house, just what the advice would have said. A family that was coached stays marked.
+- **Each catalog has forty houses,** and at least six of them miss none of the family's needs.
+- **A request to quit asks first** while a season is under way, and otherwise quits. Ctrl-C doesn't make
+  that request, and nor does `q` in a window that's too small.
+- **No result is lost or repeated.** The results hold each season with a family housed once, with its
+  seed and its totals, and starting another season leaves them as they were.
 
 ## What's only tested
 
-- That no way of searching beats the expert on average, and that par, judgment and luck are right.
-  On up to five houses, they're compared with a slow player that tries every possible search. On
-  forty, par and each loss are compared with a separate planner, which no other next viewing beats.
-- That the rolls are fair. In 200 real seasons, houses turn out as their odds say, whatever their
-  position, fee or description. In 30, no house's result goes with that of another in its catalog,
-  or with the one in its place in the next twelve catalogs.
-- That filters are free, and that no key or click changes a house or undoes a move.
-- That in a window that's large enough, no single key but Ctrl-C ends a season that's under way. That
-  the question takes only `y`, Esc and Ctrl-C, shows the right seed, and changes nothing if you go back.
-- That on every screen, Esc and another key do the same together as they do slowly.
-- That the debrief keeps your place through the help, the question and a window that's too small.
-- That before a booking no screen gives away an unseen house, including the help, the booking dialog,
-  the coach and the question. Games are replayed in worlds where every unseen house is different.
-- That the advice takes only Esc, `q` and Ctrl-C, and that Esc goes back to just where you were.
-- The figures on the screens: the table, the house panel, the booking dialog, the advice, the debrief
-  and its explanations, the title bar, and the season's totals, verdict, rank and what to work on.
-- That the results are printed once the terminal is back to normal, however you quit, and not when you
-  suspend the game or go back. That each line is whole, has the title bar's amounts and marks coaching.
-- That a file or pipe gets just those lines, however you quit, and that redirected input is refused.
-- That the title bar says "Coached" exactly when the season's line would mention coaching, and is whole
-  at 80 columns.
-- When the advice and the debrief mention later viewings.
-- The smaller rules in NOTES.md, apart from what's proved above.
-- That the catalogs reward judgment. Ignoring the fees, and viewing by best average or by best case
-  until a house is great, loses over $100 a family, as does stopping after one such viewing or three.
-- Two whole seasons in the built program, with every house viewed. In one, the coach is asked before
-  every viewing. Both lines are left whole in a window of 40 by 10.
+- **The screens and the keys** are only tested, and so is all of the wording. That covers what each key
+  and click does, including `q` and Esc, and the figures, marks, verdicts and ranks that are shown. To
+  check that no screen gives a house away, games are replayed with every unseen house changed.
+- **The printed lines** are tested for each way of quitting, on a terminal and in a pipe.
+- **The amounts** of par, each loss, Choosing and Stopping are tested, and so is that no way of
+  searching beats the expert on average. They're compared with a slow player that tries every search of
+  up to five houses, and with a separate planner on forty.
+- **The dealing** is tested. That covers whether the rolls are fair and independent, which houses a seed
+  gives each family, the fees' ranges, how missed needs are counted, and that careless habits lose money.
+- **That the game never crashes or hangs** is tested with random keys and clicks, and with two whole
+  seasons in the built program. So is that nothing replaces a search or a season that's under way.
+- **Anything else in NOTES.md** that isn't proved above is only tested too.
 
-## What's checked as it runs
-
-- That a listing's odds add up to 100%, that its values are in order, and that amounts are in range.
-- That no move's loss is below zero, so that neither Choosing nor Stopping is ever a gain.
-
-Wherever the compiler can't prove one of those, the program checks it every time, and reports an error
-rather than show a figure that breaks it.
+The program also checks as it runs that a listing's odds add up to 100%, that its values are in order
+and in range, and that no move's loss is below zero. It reports an error rather than show a figure that
+breaks one of those.

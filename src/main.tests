@@ -120,6 +120,11 @@ fn play(runs: [Text], seed: Str = "11") -> (u8, Text) {
   (status, after)
 }
 
+test "README.md's first family plays as it says" {
+  expect play(["v", "{down}v", "b\r", "qy"])
+    == (0, "Seed 11, 1 of 6 families: me $630, the expert $1,305.\n")
+}
+
 test "a whole season is left on the terminal with its rank, even from the sixth debrief" {
   ending = each("nq", "qy", "n?q", "npq")
   expect play([quick_family.repeat(5), "vb\r", ending]) == (0, tourist_11)
